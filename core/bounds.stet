@@ -1,0 +1,45 @@
+// A field's bounds, and what follows from them: clamping and sensitivity.
+//
+// Values are counted in whole steps, so that sums and noise are exact. Rounding in a sum of floats
+// could let one person move it by more than the sensitivity.
+
+// A number of steps. The range is symmetric, so that every magnitude fits too.
+pub type Steps = Int where it > Int.min_value()
+
+// How large a step is. `decimal(2)` counts hundredths, and `binary(2)` counts quarters.
+pub type Grid = decimal(u8) | binary(i16)
+
+// Returns the nearest whole number of steps.
+pub fn Grid.to_steps(self, number: F64) -> F64 {
+  match self {
+    :decimal(places) => (number * F64.from_decimal(1, places)).round()
+    :binary(places) => number.ldexp(places).round()
+  }
+}
+
+pub fn Grid.to_number(self, steps: F64) -> F64 {
+  match self {
+    :decimal(places) => steps / F64.from_decimal(1, places)
+    :binary(places) => steps.ldexp(-Int(places))
+  }
+}
+
+// Both ends are included.
+pub data Bounds { low: Steps, high: Steps, grid: Grid } where low <= high
+
+// Returns the number in steps, or the nearer bound if it's outside them.
+pub fn Bounds.clamp(self, number: F64) -> Int {
+  claim @low <= result <= @high
+
+  @grid.to_steps(number).to_int_clamped(@low, @high)
+}
+
+// Returns the most steps by which adding or removing one record can change a sum.
+pub fn Bounds.sensitivity(self) -> Int {
+  claim every value in @low..=@high { -result <= value <= result }
+
+  // It's no larger than it has to be, since that would only add noise.
+  claim result >= 0 and (result == @high or result == -@low)
+
+  max(@low.abs(), @high.abs())
+}
