@@ -1,0 +1,110 @@
+// Describes each numeric field as "name low..high".
+fn described<R: Record>() -> List<Text> {
+  fields_of<R>.map(field => {
+    Bounds { low, high, grid } = field.bounds
+    "{field.name} {grid.to_number(F64(low))}..{grid.to_number(F64(high))}"
+  })
+}
+
+fn refusal<R: Record>() -> Text {
+  _ = R.fields() catch refused { return refused.message.cut_text(". ").0 }
+  "accepted"
+}
+
+const oldest = 120
+
+type Age = Int where 0 <= it <= oldest
+type Adult = Age where it >= 18
+type Usd = Decimal(2)
+type Score = distinct Int where -5 < it, it < 0x10
+type Region = north | south
+
+data Styles {
+  named: Age,
+  narrowed: Adult,
+  inline: u8 where 1 <= it <= 9,
+  distinct: Score,
+  optional: Age?,
+  outer: Int,
+  split: Int where it >= -3,
+} where 0 <= outer <= 80, split <= 4, outer <= named
+
+test "bounds are found wherever they're declared" {
+  expect described<Styles>() == [
+    "named 0..120", "narrowed 18..120", "inline 1..9", "distinct -4..15", "optional 0..120",
+    "outer 0..80", "split -3..4",
+  ]
+}
+
+data Fractions {
+  pay: Usd where -1_000.50 <= it < 1e3,
+  hours: F64 where 0 <= it <= 80.5,
+  below_one: F64 where -1 <= it < 1,
+  outer: F64,
+  single: F32 where -0.1 <= it <= 0,
+  large: F32 where 0 <= it <= 16_777_216,
+} where -2 < outer < 2
+
+test "decimals and floats keep their fractions" {
+  expect described<Fractions>() == [
+    "pay -1000.5..999.99",
+    "hours 0..80.5",
+    "below_one -1..0.9999999999999998",
+    "outer -1.9999999999999998..1.9999999999999998",
+    "single -0.10000000149011612..0",
+    "large 0..16777216",
+  ]
+}
+
+data Mixed { name: Text where it.size <= 9, region: Region, smokes: Bool, note: Text?, age: Age }
+
+test "fields that aren't numeric need no bounds" { expect described<Mixed>() == ["age 0..120"] }
+
+type WithId { id: Int, age: Age }
+
+WithId is Record {
+  may read
+  skip id
+}
+
+test "a skipped field needs no bounds" { expect described<WithId>() == ["age 0..120"] }
+
+data One<T> { age: Age, x: T }
+
+type AtLeastZero = Int where it >= 0
+type AtMostTen = F64 where it <= 10
+type Small = Int where it.abs() <= 5
+type Huge = u64 where 0 <= it <= 18_000_000_000_000_000_000
+
+data Relative { limit: Age, used: Int } where 0 <= used, used <= limit
+
+test "a field that lacks a bound is refused by name" {
+  expect refusal<One<AtLeastZero>>() == "One.x has no upper bound"
+  expect refusal<One<AtMostTen>>() == "One.x has no lower bound"
+  expect refusal<One<Huge>>() == "One.x has a bound that's too large"
+}
+
+test "a condition that isn't a plain range isn't a bound" {
+  expect refusal<One<Small>>() == "One.x has no bounds"
+  expect refusal<Relative>() == "Relative.used has no upper bound"
+}
+
+test "no type of number gets by without bounds" {
+  refusals = [
+    refusal<One<Int>>(),
+    refusal<One<i8>>(),
+    refusal<One<i16>>(),
+    refusal<One<i32>>(),
+    refusal<One<i128>>(),
+    refusal<One<u8>>(),
+    refusal<One<u16>>(),
+    refusal<One<u32>>(),
+    refusal<One<u64>>(),
+    refusal<One<F32>>(),
+    refusal<One<F64>>(),
+    refusal<One<Usd>>(),
+    refusal<One<Int?>>(),
+  ]
+
+  expect refusals.all(message => message == "One.x has no bounds")
+}

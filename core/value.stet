@@ -1,0 +1,108 @@
+// Says, for each type that a field can have, whether it's numeric and what its bounds are.
+
+import type_parts { Optional, Range, Rule }
+import ./bounds { Bounds }
+import ./ranges { Problem, exact_bounds, float_bounds }
+
+pub trait Value reads {
+  // Returns none if the type isn't numeric. `outer` has the ranges that were declared around it.
+  bounds(outer: [Range]) -> Bounds? fails Problem
+
+  // Returns none if there's no number, as for a text or a question that wasn't answered.
+  number(self) -> F64?
+}
+
+// Returns the ranges that the rules put on a field's value. A type's own `it` is named "".
+pub fn ranges_on(name: Str, rules: [Rule]) -> List<Range> {
+  rules.filter_map(rule => rule.range).filter(range => range.part == name and range.unit is :number)
+}
+
+trait Integer { to_float(self) -> F64 }
+
+Int is Integer {
+  fn to_float(self) -> F64 { F64(self) }
+}
+
+i8 is Integer {
+  fn to_float(self) -> F64 { F64(self) }
+}
+
+i16 is Integer {
+  fn to_float(self) -> F64 { F64(self) }
+}
+
+i32 is Integer {
+  fn to_float(self) -> F64 { F64(self) }
+}
+
+i128 is Integer {
+  fn to_float(self) -> F64 { F64(self) }
+}
+
+u8 is Integer {
+  fn to_float(self) -> F64 { F64(self) }
+}
+
+u16 is Integer {
+  fn to_float(self) -> F64 { F64(self) }
+}
+
+u32 is Integer {
+  fn to_float(self) -> F64 { F64(self) }
+}
+
+u64 is Integer {
+  fn to_float(self) -> F64 { F64(self) }
+}
+
+every Integer is Value {
+  fn bounds(outer: [Range]) -> Bounds? fails Problem { exact_bounds(outer, 0, Str.to_int) }
+  fn number(self) -> F64? { Integer.to_float(self) }
+}
+
+every Decimal is Value {
+  fn bounds(outer: [Range]) -> Bounds? fails Problem {
+    exact_bounds(outer, u8(Self.places), words => Self.read(words)?.units)
+  }
+
+  fn number(self) -> F64? { F64(self) }
+}
+
+F64 is Value {
+  fn bounds(outer: [Range]) -> Bounds? fails Problem {
+    float_bounds(outer, words => words.to_float())
+  }
+
+  fn number(self) -> F64? { self }
+}
+
+F32 is Value {
+  fn bounds(outer: [Range]) -> Bounds? fails Problem {
+    float_bounds(outer, words => F64(try words.to_f32()))
+  }
+
+  fn number(self) -> F64? { F64(self) }
+}
+
+Optional<T: Value> is Value {
+  fn bounds(outer: [Range]) -> Bounds? fails Problem { T.bounds(outer) }
+  fn number(self) -> F64? { (try self).number() }
+}
+
+// A refined or distinct type adds its own ranges. A wrapper has exactly one part.
+every wrapper of Value is Value {
+  fn bounds(outer: [Range]) -> Bounds? fails Problem {
+    for _<Inner> in Self { return Inner.bounds(outer + ranges_on("", Self.facts.rules)) }
+    none
+  }
+
+  fn number(self) -> F64? {
+    for part in Self { return self[part].number() }
+    none
+  }
+}
+
+every other type is Value {
+  fn bounds(_outer: [Range]) -> Bounds? fails Problem { none }
+  fn number(self) -> F64? { none }
+}
