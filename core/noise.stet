@@ -1,0 +1,55 @@
+// Draws Laplace noise in whole steps, using only integers.
+//
+// The usual formula, a logarithm of a random float, can only give certain floats, and so the last
+// digits of a release can reveal the exact figure (Mironov, 2012). This is the exact method in
+// Canonne, Kamath and Steinke, "The Discrete Gaussian for Differential Privacy" (2020), section 5.
+
+import ./budget { Cost }
+
+const million = 1_000_000
+
+// Returns each whole number n with a probability in proportion to exp(-|n| / scale), where the
+// scale is sensitivity / cost.
+pub fn laplace(sensitivity: Int, cost: Cost) -> i128 {
+  require sensitivity >= 0
+
+  // A figure that nobody can change has nothing to hide.
+  if sensitivity == 0 { return 0 }
+
+  loop {
+    magnitude = geometric(sensitivity) / cost.units
+    is_negative = Random.below(2) == 1
+
+    // Zero would come up twice as often as it should, if it counted with both signs.
+    if is_negative and magnitude == 0 { continue }
+    return if is_negative { -magnitude } else { magnitude }
+  }
+}
+
+// The functions below work with a span of sensitivity * million, which is the scale of the noise
+// for a cost of one millionth.
+type Sensitivity = Int where it > 0
+
+// Returns each n >= 0 with a probability in proportion to exp(-n / span).
+fn geometric(sensitivity: Sensitivity) -> i128 {
+  span = i128(sensitivity) * million
+  var n = below_span(sensitivity)
+  while not survives(n, sensitivity) { n = below_span(sensitivity) }
+  while survives(span, sensitivity) { n += span }
+  n
+}
+
+// Returns true with the probability exp(-n / span), for an n from 0 to the span.
+//
+// With x = n / span, the loop passes k rounds with the probability x^k / k!. So the chance that it
+// stops after an even number is 1 - x + x^2 / 2! - ..., which is the series for exp(-x).
+fn survives(n: i128, sensitivity: Sensitivity) -> Bool {
+  var rounds = 0
+  while below_span(sensitivity) < n and Random.below(rounds + 1) == 0 { rounds += 1 }
+  rounds % 2 == 0
+}
+
+// Returns each number below the span equally often. It takes two draws, as it may not fit an Int.
+fn below_span(sensitivity: Sensitivity) -> i128 {
+  i128(Random.below(sensitivity)) * million + Random.below(million)
+}
