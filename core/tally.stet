@@ -1,0 +1,58 @@
+// Holds a field's exact sum and count. No other module can see them, and this one only gives them
+// out with noise added.
+
+import ./bounds { Bounds }
+import ./budget { Cost }
+import ./noise { laplace }
+
+sealed Exact
+
+// The sum is in steps.
+pub type Tally { pub readonly bounds: Bounds, sum: Exact<i128>, count: Exact<Size> }
+
+pub fn Tally.new(bounds: Bounds, values: [F64]) -> Tally {
+  claim result.bounds == bounds and result.exact_count() == values.size
+  claim result.exact_sum() == values.sum(value => bounds.clamp(value))
+
+  var sum: i128 = 0
+  for value in values { sum += bounds.clamp(value) }
+  Tally { bounds, sum: Exact(sum), count: Exact(values.size) }
+}
+
+// Keep these two private.
+fn Tally.exact_sum(self) -> i128 { reveal @sum }
+fn Tally.exact_count(self) -> Size { reveal @count }
+
+// Returns the sum in steps, with noise.
+pub fn Tally.noisy_sum(self, cost: Cost) -> i128 {
+  claim laplace.calls.size == 1
+  claim before laplace(sensitivity, paid) { sensitivity == @bounds.sensitivity() and paid == cost }
+  claim every laplace(_, _) returned noise { result == @exact_sum() + noise }
+
+  @exact_sum() + laplace(@bounds.sensitivity(), cost)
+}
+
+pub fn Tally.noisy_count(self, cost: Cost) -> i128 {
+  claim laplace.calls.size == 1
+  claim before laplace(sensitivity, paid) { sensitivity == 1 and paid == cost }
+  claim every laplace(_, _) returned noise { result == @exact_count() + noise }
+
+  @exact_count() + laplace(1, cost)
+}
+
+// The noise only hides a person if this holds: whatever their value is, and wherever it comes in
+// the list, leaving it out moves the sum by no more than the sensitivity, and the count by one.
+pub proof fn one_record_has_a_limited_effect(
+  bounds: Bounds,
+  everyone: [F64],
+  others: [F64],
+  at: Size,
+) {
+  require at < everyone.size, identical(others, everyone[..at] + everyone[at + 1..])
+
+  spec present = Tally.new(bounds, everyone)
+  spec absent = Tally.new(bounds, others)
+
+  claim (present.exact_sum() - absent.exact_sum()).abs() <= bounds.sensitivity()
+  claim present.exact_count() - absent.exact_count() == 1
+}
