@@ -9,6 +9,9 @@ pub data Field { name: Text, bounds: Bounds }
 pub trait Record reads {
   // Lists the numeric fields, and refuses the type if one of them isn't bounded.
   fields() -> List<Field> fails Refused
+
+  // Returns the number in the field with this name, if it has one.
+  number(self, name: Str) -> F64?
 }
 
 every record of Value is Record {
@@ -24,6 +27,14 @@ every record of Value is Record {
     }
 
     found
+  }
+
+  fn number(self, name: Str) -> F64? {
+    for part in Self {
+      if part.name == name { return self[part].number() }
+    }
+
+    none
   }
 }
 

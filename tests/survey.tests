@@ -1,0 +1,27 @@
+// The records that the other tests share.
+
+import privacy { Dataset, Epsilon }
+
+pub type Usd = Decimal(2)
+
+pub data Response {
+  name: Text = "",
+  age: Int where 0 <= it <= 120,
+  hours: F64 where 0 <= it <= 80,
+  savings: Savings? = none,
+}
+
+pub type Savings = Usd where -5000 <= it <= 1000
+
+// At this cost, the noise is too small to see.
+pub const lavish: Epsilon = 1_000_000_000
+
+pub fn three_people(budget: Epsilon) -> Dataset<Response> {
+  responses = [
+    Response { name: "Ann", age: 30, hours: 37.5, savings: 19.99 },
+    Response { name: "Bo", age: 45, hours: 0.25 },
+    Response { name: "Cy", age: 120, hours: 80.0, savings: -100.5 },
+  ]
+
+  Dataset<Response>.new(responses, budget)
+}
