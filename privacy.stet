@@ -7,6 +7,7 @@
 
 pub module
 
+import ./core/bounds { Bounds }
 import ./core/budget { Budget, Cost, Reservation }
 import ./core/noise
 import ./core/schema { fields_of }
@@ -22,8 +23,21 @@ pub trait Record = schema.Record
 // A sum or a count with noise in it. The noise has a scale of sensitivity / cost.
 pub data Measurement { value: F64, sensitivity: F64, cost: Epsilon }
 
+pub table Statistic | least_cost: Epsilon {
+  sum               | 0.000001
+  mean              | 0.000002
+}
+
 // The answer to a query, which is also its entry in the ledger. All of it is safe to publish.
-pub data Release { field: Text, value: F64, cost: Epsilon, sum: Measurement }
+pub data Release {
+  statistic: Statistic,
+  field: Text,
+  value: F64,
+  cost: Epsilon,
+  // What the value was worked out from. Only a mean has a count.
+  sum: Measurement,
+  count: Measurement?,
+}
 
 pub type LoadError = negative_budget
 
@@ -86,19 +100,40 @@ pub fn Dataset.remaining(self) -> Epsilon {
 
 // Releases the field's sum, with noise whose scale is its sensitivity divided by the cost.
 pub fn Dataset.sum(edit self, field: Str, cost: Epsilon) -> Release fails QueryError uses Random {
-  claim succeeds == (0 < cost <= (old self).remaining() and (old @tallies).has(field))
+  @release(:sum, field, cost)
+}
+
+// Releases a noisy sum divided by a noisy count, which get half of the cost each.
+pub fn Dataset.mean(edit self, field: Str, cost: Epsilon) -> Release fails QueryError uses Random {
+  @release(:mean, field, cost)
+}
+
+// Does the work of `sum` and `mean`, for a caller that chooses between them at run time.
+pub fn Dataset.release(edit self, statistic: Statistic, field: Str, cost: Epsilon) -> Release
+    fails QueryError uses Random {
+  claim succeeds
+    == (statistic.least_cost <= cost <= (old self).remaining() and (old @tallies).has(field))
   claim @total() == old @total() and identical(@tallies, old @tallies)
+  claim if fails { identical(self, old self) and noise.laplace never called }
+  claim if succeeds { result.cost == cost and @spent() == old @spent() + cost }
+  claim if succeeds { identical(@ledger, old @ledger + [result]) }
+
+  // The figures together use exactly the budget that's charged.
   claim if succeeds {
-    result.cost == cost
-      and @spent() == old @spent() + cost
-      and identical(@ledger, old @ledger + [result])
-  } else {
-    identical(self, old self) and noise.laplace never called
+    Tally.noisy_sum.calls.size == 1
+      and Tally.noisy_count.calls.size == if statistic is :mean { 1 } else { 0 }
   }
 
-  price = Cost.of(cost) else fail :cost_too_small(0.000001)
-  reservation = @budget.reserve(price) else fail :over_budget(cost, @budget.remaining())
-  release = answer(@tallies, field, reservation) catch error {
+  claim every Tally.noisy_sum(_, sum_cost) returned _ {
+    match statistic {
+      :sum => sum_cost == cost
+      :mean => every Tally.noisy_count(_, count_cost) returned _ { sum_cost + count_cost == cost }
+    }
+  }
+
+  if cost < statistic.least_cost { fail :cost_too_small(statistic.least_cost) }
+  reservation = @budget.reserve(cost) else fail :over_budget(cost, @budget.remaining())
+  release = answer(@tallies, statistic, field, reservation) catch error {
     @budget.cancel(take reservation)
     fail error
   }
@@ -108,13 +143,46 @@ pub fn Dataset.sum(edit self, field: Str, cost: Epsilon) -> Release fails QueryE
   release
 }
 
-// This takes a reservation and not a cost, so that it can't run unless the budget has been set
-// aside.
-fn answer(tallies: Map<Text, Tally>, field: Str, reservation: Reservation) -> Release
-    fails QueryError {
+// This takes a reservation, so that it can't run until its cost has been set aside.
+fn answer(
+  tallies: Map<Text, Tally>,
+  statistic: Statistic,
+  field: Str,
+  reservation: Reservation,
+) -> Release fails QueryError {
   tally = tallies.get(field) else fail :unknown_field(field)
-  sum = measure_sum(tally, reservation.cost)
-  Release { field, value: sum.value, cost: reservation.cost, sum }
+  cost = reservation.cost
+  match statistic {
+    :sum => {
+      sum = measure_sum(tally, cost)
+      Release { statistic, field, value: sum.value, cost, sum, count: none }
+    }
+    :mean => {
+      count = measure_count(tally, Cost.units(cost.units / 2))
+      sum = measure_sum(tally, cost - count.cost)
+      Release {
+        statistic,
+        field,
+        value: mean_of(sum.value, count.value, tally.bounds),
+        cost,
+        sum,
+        count,
+      }
+    }
+  }
+}
+
+// Noise can take a count to zero or below, and a mean out of bounds. Refusing to answer then would
+// reveal something at no cost, so the mean is made sensible, using only figures that are released.
+fn mean_of(sum: F64, count: F64, bounds: Bounds) -> F64 {
+  (sum / max(count, 1.0)).clamp(
+    bounds.grid.to_number(F64(bounds.low)),
+    bounds.grid.to_number(F64(bounds.high)),
+  )
+}
+
+fn measure_count(tally: Tally, cost: Cost) -> Measurement {
+  Measurement { value: F64(tally.noisy_count(cost)), sensitivity: 1.0, cost }
 }
 
 fn measure_sum(tally: Tally, cost: Cost) -> Measurement {

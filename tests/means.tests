@@ -1,0 +1,63 @@
+import clock { FakeRandom }
+import privacy { Dataset, Measurement, Release }
+import ./survey { Response, lavish, three_people }
+
+with Random = FakeRandom { seed: 7 }
+
+fn count_in(release: Release) -> Measurement { release.count else panic("a mean has a count") }
+
+test "a mean is centered on the exact mean" {
+  var survey = three_people(lavish * 2)
+  expect survey.mean("age", lavish).value == 65.0
+  expect (survey.mean("hours", lavish).value - 39.25).abs() < 1e-5
+}
+
+test "someone who didn't answer isn't counted" {
+  var survey = three_people(lavish)
+  release = survey.mean("savings", lavish)
+  expect count_in(release).value == 2.0 and release.value == -40.255
+}
+
+test "a mean is its noisy sum over its noisy count" {
+  responses = List.filled(1000, Response { age: 40, hours: 20.0 })
+  var survey = Dataset<Response>.new(responses, 1)
+  release = survey.mean("age", 0.02)
+  expect release.sum.value != 40_000.0 and count_in(release).value != 1000.0
+  expect release.value == release.sum.value / count_in(release).value
+}
+
+test "the cost is split in half, and an odd millionth goes to the sum" {
+  var survey = three_people(1)
+  release = survey.mean("age", 0.500001)
+  expect release.sum.cost == 0.250001 and count_in(release).cost == 0.25
+  expect release.statistic == :mean and release.cost == 0.500001
+  expect survey.spent() == 0.500001 and survey.ledger == [release]
+}
+
+test "the sum and the count each get the noise that half of the cost buys" {
+  var survey = three_people(1000)
+  for _ in 0..10_000 { _ = survey.mean("age", 0.1) }
+
+  sum_distance = survey.ledger.sum(release => (release.sum.value - 195.0).abs()) / 10_000.0
+  count_distance = survey.ledger.sum(release => (count_in(release).value - 3.0).abs()) / 10_000.0
+  expect 0.96 < sum_distance / (120.0 / 0.05) < 1.04
+  expect 0.96 < count_distance / (1.0 / 0.05) < 1.04
+}
+
+test "a mean of no records is still answered, and within the bounds" {
+  var survey = Dataset<Response>.new(List<Response>(), 1000)
+  for _ in 0..1000 { expect -5000.0 <= survey.mean("savings", 1).value <= 1000.0 }
+  expect survey.ledger.any(release => count_in(release).value == 0.0)
+  expect survey.ledger.any(release => count_in(release).value < 0.0)
+}
+
+test "a mean that's refused spends neither half" {
+  var survey = three_people(1)
+  expect survey.mean("age", 1.5) fails :over_budget(1.5, 1)
+  expect survey.mean("age", 0.000001) fails :cost_too_small(0.000002)
+  expect survey.mean("height", 1) fails :unknown_field("height")
+
+  expect survey.remaining() == 1 and survey.ledger.is_empty()
+  expect Random.below never called
+  expect survey.mean("age", 0.000002) succeeds
+}
