@@ -39,7 +39,7 @@ pub data Release {
   count: Measurement?,
 }
 
-pub type LoadError = negative_budget
+pub type LoadError = negative_budget | not_a_number(index: Int, field: Text)
 
 // None of these depends on the records, so a refusal says nothing about them.
 pub type QueryError =
@@ -51,6 +51,7 @@ LoadError is Shown {
   fn text(self) -> Text {
     match self {
       :negative_budget => "the budget is negative"
+      :not_a_number(index, field) => "{field} isn't a number in the row at index {index}"
     }
   }
 }
@@ -76,17 +77,39 @@ pub unique type Dataset<R: Record> {
   claim @budget.spent.units == @ledger.sum(release => release.cost.units)
 
 // Loads one record for each person. The build stops if a numeric field of R lacks a bound.
-pub fn Dataset.new(rows: [R], budget: Epsilon) -> Dataset<R> fails LoadError {
+pub fn Dataset.new(records: [R], budget: Epsilon) -> Dataset<R> fails LoadError {
+  Dataset<R>.from_raw(records, budget)
+}
+
+// Loads rows whose values may be outside R's bounds, and clamps them. The build also stops unless
+// Row has a numeric field with the name of each of R's.
+pub fn Dataset.from_raw<R: Record, Row: Record>(rows: [Row], budget: Epsilon) -> Dataset<R>
+    fails LoadError {
   claim if succeeds {
     result.total() == budget and result.spent() == 0 and result.ledger.is_empty()
   }
 
+  unspent = Budget.new(budget) else fail :negative_budget
   var tallies = Map<Text, Tally>()
-  for field in fields_of<R> {
-    tallies[field.name] = Tally.new(field.bounds, rows.filter_map(row => row.number(field.name)))
+  for field in fields_of<R, Row> {
+    tallies[field.name] = Tally.new(field.bounds, column(rows, field.name))
   }
 
-  Dataset { tallies, budget: Budget.new(budget) else fail :negative_budget, ledger: [] }
+  Dataset { tallies, budget: unspent, ledger: [] }
+}
+
+// Returns a field's value in each row that has one.
+fn column<Row: Record>(rows: [Row], field: Str) -> List<F64> fails LoadError {
+  var values = List<F64>()
+  for index, row in rows {
+    value = row.number(field) else continue
+
+    // A NaN has no nearer bound, so clamping it would be a guess.
+    if value.is_nan() { fail :not_a_number(index, field) }
+    values.push(value)
+  }
+
+  values
 }
 
 pub fn Dataset.total(self) -> Epsilon { @budget.total }

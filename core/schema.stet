@@ -2,7 +2,7 @@
 
 import type_parts { Refused }
 import ./bounds { Bounds }
-import ./value { Value, ranges_on }
+import ./value { Value, is_numeric, ranges_on }
 
 pub data Field { name: Text, bounds: Bounds }
 
@@ -10,12 +10,19 @@ pub trait Record reads {
   // Lists the numeric fields, and refuses the type if one of them isn't bounded.
   fields() -> List<Field> fails Refused
 
+  // Refuses the type unless it has a numeric field with this name. That needn't be bounded.
+  check_has_number(name: Str) fails Refused
+
   // Returns the number in the field with this name, if it has one.
   number(self, name: Str) -> F64?
 }
 
 every record of Value is Record {
   fn fields() -> List<Field> fails Refused {
+    if Self.facts.is_tuple {
+      fail Refused { message: "A tuple has no field names to query by." }
+    }
+
     var found = List<Field>()
     for part<F> in Self {
       declared = F.bounds(ranges_on(part.name, Self.facts.rules)) catch problem {
@@ -29,6 +36,14 @@ every record of Value is Record {
     found
   }
 
+  fn check_has_number(name: Str) fails Refused {
+    for part<F> in Self {
+      if part.name == name and is_numeric<F>() { return }
+    }
+
+    fail Refused { message: "{Self.facts.name} has no numeric field named {name}." }
+  }
+
   fn number(self, name: Str) -> F64? {
     for part in Self {
       if part.name == name { return self[part].number() }
@@ -40,5 +55,12 @@ every record of Value is Record {
 
 const advice = "Each numeric field needs both bounds, written as in `where 0 <= it <= 120`."
 
-// This is worked out when the program is built, so a refusal stops the build.
-pub const fields_of<R: Record>: List<Field> = R.fields()
+// R's numeric fields, each of which can be read from a Row. A constant is worked out when the
+// program is built, so a refusal stops the build.
+pub const fields_of<R: Record, Row: Record>: List<Field> = shared_fields<R, Row>()
+
+fn shared_fields<R: Record, Row: Record>() -> List<Field> fails Refused {
+  fields = R.fields()
+  for field in fields { Row.check_has_number(field.name) }
+  fields
+}

@@ -1,6 +1,6 @@
 // Describes each numeric field as "name low..high".
 fn described<R: Record>() -> List<Text> {
-  fields_of<R>.map(field => {
+  fields_of<R, R>.map(field => {
     Bounds { low, high, grid } = field.bounds
     "{field.name} {grid.to_number(F64(low))}..{grid.to_number(F64(high))}"
   })
@@ -107,4 +107,22 @@ test "no type of number gets by without bounds" {
   ]
 
   expect refusals.all(message => message == "One.x has no bounds")
+}
+
+test "a tuple is refused" {
+  expect refusal<(Age, Age)>() == "A tuple has no field names to query by."
+}
+
+data RawAge { age: F64? }
+data WrittenAge { age: Text }
+data MisspelledAge { aeg: Int }
+
+test "a raw row needs a number for each numeric field" {
+  expect shared_fields<Mixed, RawAge>() == fields_of<Mixed, Mixed>
+  expect shared_fields<Mixed, WrittenAge>() fails Refused {
+    message: "WrittenAge has no numeric field named age.",
+    ..,
+  }
+
+  expect shared_fields<Mixed, MisspelledAge>() fails Refused { .. }
 }

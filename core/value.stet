@@ -12,6 +12,11 @@ pub trait Value reads {
   number(self) -> F64?
 }
 
+// Only a numeric type has bounds, or a problem with them.
+pub fn is_numeric<T: Value>() -> Bool {
+  (T.bounds([]) is not none) catch _ { true }
+}
+
 // Returns the ranges that the rules put on a field's value. A type's own `it` is named "".
 pub fn ranges_on(name: Str, rules: [Rule]) -> List<Range> {
   rules.filter_map(rule => rule.range).filter(range => range.part == name and range.unit is :number)

@@ -1,0 +1,49 @@
+import clock { FakeRandom }
+import privacy { Dataset }
+import ./survey { Response, lavish }
+
+with Random = FakeRandom { seed: 7 }
+
+// Its fields are in another order than Response's, and have other types.
+data RawRow { id: Int = 0, savings: Int = 0, hours: F64 = 0.0, age: F64? = none }
+
+test "values outside the bounds are clamped" {
+  rows = [
+    RawRow { age: 999.0, hours: F64.infinity(), savings: Int.min_value() },
+    RawRow { age: -1.0, hours: -1e300, savings: 1001 },
+    RawRow { age: 29.6, hours: 0.5, savings: 7 },
+  ]
+
+  var survey = Dataset<Response>.from_raw(rows, lavish * 3)
+  expect survey.sum("age", lavish).value == 120.0 + 0.0 + 30.0
+  expect (survey.sum("hours", lavish).value - 80.5).abs() < 1e-5
+  expect survey.sum("savings", lavish).value == -5000.0 + 1000.0 + 7.0
+}
+
+test "a field that only the raw rows have can't be queried" {
+  var survey = Dataset<Response>.from_raw([RawRow { id: 17 }], 1)
+  expect survey.sum("id", 1) fails :unknown_field("id")
+}
+
+test "a NaN is refused when it's loaded" {
+  rows = [RawRow {}, RawRow { hours: F64.nan() }]
+  expect Dataset<Response>.from_raw(rows, 1) fails :not_a_number(1, "hours")
+}
+
+// Counts how often a sum of ages comes out above a threshold.
+fn times_above(rows: [RawRow], threshold: F64) -> F64 {
+  var survey = Dataset<Response>.from_raw(rows, 20_000), times = 0.0
+  for _ in 0..20_000 {
+    if survey.sum("age", 1).value > threshold { times += 1.0 }
+  }
+
+  times
+}
+
+test "even a wild outlier only makes an answer e times as likely, at a cost of one" {
+  others = [RawRow { age: 30.0 }, RawRow { age: 50.0 }].list()
+  everyone = others + [RawRow { age: 1e9 }]
+
+  // This is the best test that an attacker has, so it should come close to e, which is 2.718.
+  expect 2.55 < times_above(everyone, 200.0) / times_above(others, 200.0) < 2.9
+}
