@@ -1,0 +1,62 @@
+#!/bin/sh
+# Adds the package to a fresh program, and checks what that program can and can't build.
+set -e
+
+package=$PWD
+work=$(mktemp -d)
+trap 'rm -rf "$work"' EXIT
+cd "$work"
+mkdir src
+cp "$package/package.stet" .
+stet add "$package" health/privacy >/dev/null
+echo '  may use Random' >>package.stet
+
+# Writes a program with these declarations, and with this body for its main.
+write_program() {
+  printf 'import health/privacy { Dataset }\n\n%s\n\nfn main() {\n%s\n}\n' "$1" "$2" >src/main.stet
+}
+
+# Expects such a program not to build, and the error to contain the first argument.
+expect_refusal() {
+  write_program "$2" "$3"
+  if stet build src/main.stet --dev -o refused >errors 2>&1 || ! grep -qF "$1" errors; then
+    echo "expected the build to stop with: $1"
+    cat errors
+    exit 1
+  fi
+}
+
+person='data Person { age: Int where 0 <= it <= 120 }'
+load='  var survey = Dataset<Person>.new([Person { age: 30 }], 1)'
+query='  _ = survey.sum("age", 1)'
+
+expect_refusal 'Person.age has no upper bound' 'data Person { age: Int where it >= 0 }' "$load
+$query"
+
+expect_refusal 'Form has no numeric field named age' "$person
+data Form { years: Int }" "  var survey = Dataset<Person>.from_raw([Form { years: 30 }], 1)
+$query"
+
+expect_refusal "can't be copied" "$person" "$load
+  var second = copy survey
+  _ = second.sum(\"age\", 1)
+$query"
+
+expect_refusal 'can change this field' "$person" "$load
+  survey.ledger.clear()"
+
+expect_refusal 'holds a sealed value' "$person" "$load
+  Console.print(\"{survey}\")"
+
+expect_refusal "uses a field that isn't" "$person" "$load
+  Console.print(\"{survey.tallies.size}\")"
+
+# A census of ten million people, in a record with private fields. The noise in the mean has a
+# scale of 0.00003, so it can't reach the first decimal place.
+write_program 'type Person { id: Int, age: Int where 0 <= it <= 120 }
+Person is privacy.Record { may read; skip id }' \
+  '  people = List.filled_by(10_000_000, id => Person { id, age: id % 100 })
+  var survey = Dataset<Person>.new(people, 1)
+  Console.print(survey.mean("age", 1).value.to_fixed(1))'
+stet build src/main.stet -o census
+test "$(./census)" = 49.5
