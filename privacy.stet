@@ -23,6 +23,7 @@ pub trait Record = schema.Record
 // A sum or a count with noise in it. The noise has a scale of sensitivity / cost.
 pub data Measurement { value: F64, sensitivity: F64, cost: Epsilon }
 
+// Each noisy figure costs at least a millionth, and a mean needs two of them.
 pub table Statistic | least_cost: Epsilon {
   sum               | 0.000001
   mean              | 0.000002
@@ -123,11 +124,15 @@ pub fn Dataset.remaining(self) -> Epsilon {
 
 // Releases the field's sum, with noise whose scale is its sensitivity divided by the cost.
 pub fn Dataset.sum(edit self, field: Str, cost: Epsilon) -> Release fails QueryError uses Random {
+  claim if succeeds { @spent() == old @spent() + cost } else { identical(self, old self) }
+
   @release(:sum, field, cost)
 }
 
 // Releases a noisy sum divided by a noisy count, which get half of the cost each.
 pub fn Dataset.mean(edit self, field: Str, cost: Epsilon) -> Release fails QueryError uses Random {
+  claim if succeeds { @spent() == old @spent() + cost } else { identical(self, old self) }
+
   @release(:mean, field, cost)
 }
 
@@ -140,6 +145,10 @@ pub fn Dataset.release(edit self, statistic: Statistic, field: Str, cost: Epsilo
   claim if fails { identical(self, old self) and noise.laplace never called }
   claim if succeeds { result.cost == cost and @spent() == old @spent() + cost }
   claim if succeeds { identical(@ledger, old @ledger + [result]) }
+
+  // The figures come from the field that was asked for.
+  claim before Tally.noisy_sum(tally, _) { identical((old @tallies).get(field), some(tally)) }
+  claim before Tally.noisy_count(tally, _) { identical((old @tallies).get(field), some(tally)) }
 
   // The figures together use exactly the budget that's charged.
   claim if succeeds {
@@ -173,6 +182,8 @@ fn answer(
   field: Str,
   reservation: Reservation,
 ) -> Release fails QueryError {
+  proved require reservation.cost >= statistic.least_cost
+
   tally = tallies.get(field) else fail :unknown_field(field)
   cost = reservation.cost
   match statistic {
@@ -183,14 +194,8 @@ fn answer(
     :mean => {
       count = measure_count(tally, Cost.units(cost.units / 2))
       sum = measure_sum(tally, cost - count.cost)
-      Release {
-        statistic,
-        field,
-        value: mean_of(sum.value, count.value, tally.bounds),
-        cost,
-        sum,
-        count,
-      }
+      value = mean_of(sum.value, count.value, tally.bounds)
+      Release { statistic, field, value, cost, sum, count }
     }
   }
 }
@@ -198,10 +203,9 @@ fn answer(
 // Noise can take a count to zero or below, and a mean out of bounds. Refusing to answer then would
 // reveal something at no cost, so the mean is made sensible, using only figures that are released.
 fn mean_of(sum: F64, count: F64, bounds: Bounds) -> F64 {
-  (sum / max(count, 1.0)).clamp(
-    bounds.grid.to_number(F64(bounds.low)),
-    bounds.grid.to_number(F64(bounds.high)),
-  )
+  low = bounds.grid.to_number(F64(bounds.low))
+  high = bounds.grid.to_number(F64(bounds.high))
+  (sum / max(count, 1.0)).clamp(low, high)
 }
 
 fn measure_count(tally: Tally, cost: Cost) -> Measurement {
