@@ -14,3 +14,17 @@
 5. Spent budget is a whole number of millionths, and never exceeds the total.
 6. A refused or failed query spends nothing and releases nothing.
 7. The ledger lists every release, and its costs add up to what was spent.
+
+## Other rules
+- Costs compose by plain addition (pure epsilon-differential privacy). Repeating a query costs again, and gets new noise.
+- Only bounds that are written in a `where` count, so a `u8` still needs `0 <= it`. If several limit one side, the tightest wins, and an open bound stops at the last value that it allows.
+- A type is also refused if it's a tuple, if a field's bounds allow no value, or if a bound is infinite or more than 2^63 - 1 steps from zero.
+- Values and noise are whole numbers of steps (the discrete Laplace distribution), since floating-point noise leaks. A step is 1 for an integer, the last place for a Decimal, and the last binary digit of the larger bound for a float.
+- Values are read and released as F64s, so they keep about 16 digits, and a sum beyond 1.8e308 is infinite.
+- A raw value is rounded to the nearest step. An infinity is clamped, and a NaN fails the load.
+- A value of none is left out of its field's sum and count.
+- A number inside a list or a nested record isn't a field, and can't be queried.
+- When a mean's cost is an odd number of millionths, the sum gets the extra one.
+- A mean divides by 1 if its noisy count is less than that, and is then clamped into the field's bounds. The release also shows the noisy sum and count as they were drawn.
+- A noisy sum isn't clamped, so it may be negative even if no value is.
+- A budget of zero is allowed, and refuses every query.
