@@ -40,6 +40,10 @@ pub data Release {
   count: Measurement?,
 }
 
+Release is Shown {
+  fn text(self) -> Text { "{@statistic} of {@field}: {@value} (cost {@cost})" }
+}
+
 pub type LoadError = negative_budget | not_a_number(index: Int, field: Text)
 
 // None of these depends on the records, so a refusal says nothing about them.

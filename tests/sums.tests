@@ -60,3 +60,8 @@ test "a budget may be zero, but not negative" {
   expect three_people(0).remaining() == 0
   expect three_people(-0.000001) fails :negative_budget
 }
+
+test "a release prints as a line of the ledger" {
+  var survey = three_people(lavish)
+  expect "{survey.sum("age", lavish)}" == "sum of age: 195 (cost 1000000000.000000)"
+}
