@@ -13,6 +13,13 @@ import ./core/noise
 import ./core/schema { fields_of }
 import ./core/tally { Tally }
 
+// Nothing that an importer can call reads an exact figure, except to add noise to it.
+claim never uses tally.unseal except [Tally.noisy_sum, Tally.noisy_count]
+
+// A noisy figure only comes from a query that's charged for it.
+claim never uses Tally.noisy_sum except [Dataset.release]
+claim never uses Tally.noisy_count except [Dataset.release]
+
 // An amount of privacy budget, in whole millionths. A smaller cost buys a noisier figure.
 pub type Epsilon = budget.Epsilon
 

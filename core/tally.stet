@@ -7,6 +7,9 @@ import ./noise { laplace }
 
 sealed Exact
 
+// Reveal a figure only through this, since privacy.stet has a claim about who may call it.
+fn unseal<T: Plain + Copy>(figure: Exact<T>) -> T { reveal figure }
+
 // The sum is in steps.
 pub type Tally { pub readonly bounds: Bounds, sum: Exact<i128>, count: Exact<Size> }
 
@@ -19,9 +22,9 @@ pub fn Tally.new(bounds: Bounds, values: [F64]) -> Tally {
   Tally { bounds, sum: Exact(sum), count: Exact(values.size) }
 }
 
-// Keep these two private.
-fn Tally.exact_sum(self) -> i128 { reveal @sum }
-fn Tally.exact_count(self) -> Size { reveal @count }
+// Claims can name the exact figures by these, but code can't call them.
+pub spec fn Tally.exact_sum(self) -> Int { unseal(@sum) }
+pub spec fn Tally.exact_count(self) -> Int { unseal(@count) }
 
 // Returns the sum in steps, with noise.
 pub fn Tally.noisy_sum(self, cost: Cost) -> i128 {
@@ -29,7 +32,7 @@ pub fn Tally.noisy_sum(self, cost: Cost) -> i128 {
   claim before laplace(sensitivity, paid) { sensitivity == @bounds.sensitivity() and paid == cost }
   claim every laplace(_, _) returned noise { result == @exact_sum() + noise }
 
-  @exact_sum() + laplace(@bounds.sensitivity(), cost)
+  unseal(@sum) + laplace(@bounds.sensitivity(), cost)
 }
 
 pub fn Tally.noisy_count(self, cost: Cost) -> i128 {
@@ -37,7 +40,7 @@ pub fn Tally.noisy_count(self, cost: Cost) -> i128 {
   claim before laplace(sensitivity, paid) { sensitivity == 1 and paid == cost }
   claim every laplace(_, _) returned noise { result == @exact_count() + noise }
 
-  @exact_count() + laplace(1, cost)
+  unseal(@count) + laplace(1, cost)
 }
 
 // The noise only hides a person if this holds: whatever their value is, and wherever it comes in

@@ -51,6 +51,9 @@ expect_refusal 'holds a sealed value' "$person" "$load
 expect_refusal "uses a field that isn't" "$person" "$load
   Console.print(\"{survey.tallies.size}\")"
 
+expect_refusal "so it isn't public" "import health/privacy/core/tally { Tally }
+$person" "$load"
+
 # A census of ten million people, in a record with private fields. The noise in the mean has a
 # scale of 0.00003, so it can't reach the first decimal place.
 write_program 'type Person { id: Int, age: Int where 0 <= it <= 120 }
