@@ -10,7 +10,7 @@ pub module
 import ./core/bounds { Bounds }
 import ./core/budget { Budget, Cost, Reservation }
 import ./core/noise
-import ./core/schema { fields_of }
+import ./core/schema { Field, fields_of }
 import ./core/tally { Tally }
 
 // Nothing that an importer can call reads an exact figure, except to add noise to it.
@@ -90,6 +90,9 @@ pub unique type Dataset<R: Record> {
 
 // Loads one record for each person. The build stops if a numeric field of R lacks a bound.
 pub fn Dataset.new(records: [R], budget: Epsilon) -> Dataset<R> fails LoadError {
+  claim succeeds == can_load<R, R>(records, budget)
+  claim if succeeds { result.holds(records) and result.is_unspent(budget) }
+
   Dataset<R>.from_raw(records, budget)
 }
 
@@ -97,13 +100,14 @@ pub fn Dataset.new(records: [R], budget: Epsilon) -> Dataset<R> fails LoadError 
 // Row has a numeric field with the name of each of R's.
 pub fn Dataset.from_raw<R: Record, Row: Record>(rows: [Row], budget: Epsilon) -> Dataset<R>
     fails LoadError {
-  claim if succeeds {
-    result.total() == budget and result.spent() == 0 and result.ledger.is_empty()
-  }
+  claim succeeds == can_load<R, Row>(rows, budget)
+  claim if succeeds { result.holds(rows) and result.is_unspent(budget) }
 
   unspent = Budget.new(budget) else fail :negative_budget
   var tallies = Map<Text, Tally>()
-  for field in fields_of<R, Row> {
+  for done, field in fields_of<R, Row> {
+    invariant are_tallies_of(tallies, fields_of<R, Row>[..done], rows)
+
     tallies[field.name] = Tally.new(field.bounds, column(rows, field.name))
   }
 
@@ -112,6 +116,9 @@ pub fn Dataset.from_raw<R: Record, Row: Record>(rows: [Row], budget: Epsilon) ->
 
 // Returns a field's value in each row that has one.
 fn column<Row: Record>(rows: [Row], field: Str) -> List<F64> fails LoadError {
+  claim fails == has_nan(rows, field)
+  claim if succeeds { identical(result, rows.filter_map(row => row.number(field))) }
+
   var values = List<F64>()
   for index, row in rows {
     value = row.number(field) else continue
@@ -229,5 +236,58 @@ fn measure_sum(tally: Tally, cost: Cost) -> Measurement {
     value: grid.to_number(F64(tally.noisy_sum(cost))),
     sensitivity: grid.to_number(F64(tally.bounds.sensitivity())),
     cost,
+  }
+}
+
+// The rest of this file is only for claims.
+
+spec fn can_load<R: Record, Row: Record>(rows: [Row], budget: Epsilon) -> Bool {
+  budget >= 0 and every field in fields_of<R, Row> { not has_nan(rows, field.name) }
+}
+
+spec fn has_nan<Row: Record>(rows: [Row], field: Str) -> Bool {
+  any row in rows { row.number(field) is some(value) and value.is_nan() }
+}
+
+spec fn Dataset.is_unspent(self, budget: Epsilon) -> Bool {
+  @budget.total == budget and @budget.spent == 0 and @ledger.is_empty()
+}
+
+// Returns true if there's a tally under each of R's numeric field names and no others, which has
+// that field's bounds and counts each row's value of it once.
+spec fn Dataset.holds<R: Record, Row: Record>(self, rows: [Row]) -> Bool {
+  are_tallies_of(@tallies, fields_of<R, Row>, rows)
+}
+
+spec fn are_tallies_of<Row: Record>(
+  tallies: Map<Text, Tally>,
+  fields: [Field],
+  rows: [Row],
+) -> Bool {
+  (every field in fields { tallies.has(field.name) }) and every name, tally in tallies {
+    fields.last_where(field => field.name == name)?.bounds == tally.bounds
+      and tally.is_total_of(rows.filter_map(row => row.number(name)))
+  }
+}
+
+// The noise only hides a person if this holds: whatever is in their row, and wherever it comes,
+// leaving it out moves no sum by more than its sensitivity, and no count by more than one. Nor does
+// it change which fields there are or their bounds, which a refusal or a release would show.
+pub proof fn one_row_has_a_limited_effect<R: Record, Row: Record>(
+  present: Dataset<R>,
+  absent: Dataset<R>,
+  everyone: [Row],
+  others: [Row],
+  at: Size,
+  field: Str,
+) {
+  require at < everyone.size, identical(others, everyone.without(at))
+  require present.holds(everyone), absent.holds(others)
+
+  claim present.tallies.has(field) == absent.tallies.has(field)
+  claim if present.tallies.get(field) is some(more) and absent.tallies.get(field) is some(less) {
+    more.bounds == less.bounds
+      and (more.exact_sum() - less.exact_sum()).abs() <= more.bounds.sensitivity()
+      and 0 <= more.exact_count() - less.exact_count() <= 1
   }
 }

@@ -14,8 +14,7 @@ fn unseal<T: Plain + Copy>(figure: Exact<T>) -> T { reveal figure }
 pub type Tally { pub readonly bounds: Bounds, sum: Exact<i128>, count: Exact<Size> }
 
 pub fn Tally.new(bounds: Bounds, values: [F64]) -> Tally {
-  claim result.bounds == bounds and result.exact_count() == values.size
-  claim result.exact_sum() == values.sum(value => bounds.clamp(value))
+  claim result.bounds == bounds and result.is_total_of(values)
 
   var sum: i128 = 0
   for value in values { sum += bounds.clamp(value) }
@@ -25,6 +24,11 @@ pub fn Tally.new(bounds: Bounds, values: [F64]) -> Tally {
 // Claims can name the exact figures by these, but code can't call them.
 pub spec fn Tally.exact_sum(self) -> Int { unseal(@sum) }
 pub spec fn Tally.exact_count(self) -> Int { unseal(@count) }
+
+// Returns true if each value was clamped and added exactly once, and nothing else was.
+pub spec fn Tally.is_total_of(self, values: [F64]) -> Bool {
+  @exact_count() == values.size and @exact_sum() == values.sum(value => @bounds.clamp(value))
+}
 
 // Returns the sum in steps, with noise.
 pub fn Tally.noisy_sum(self, cost: Cost) -> i128 {

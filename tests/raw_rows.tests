@@ -47,3 +47,28 @@ test "even a wild outlier only makes an answer e times as likely, at a cost of o
   // This is the best test that an attacker has, so it should come close to e, which is 2.718.
   expect 2.55 < times_above(everyone, 200.0) / times_above(others, 200.0) < 2.9
 }
+
+data Saver { age: Int where 0 <= it <= 120, savings: Int where -5000 <= it <= 1000 }
+data Answer { age: i16?, savings: i16 }
+
+fn expect_plain_totals(rows: [Answer]) {
+  ages = rows.filter_map(row => row.age).map(age => Int(age).clamp(0, 120))
+  savings = rows.map(row => Int(row.savings).clamp(-5000, 1000))
+
+  var survey = Dataset<Saver>.from_raw(rows, lavish * 2)
+  for (field, values) in [("age", ages), ("savings", savings)] {
+    release = survey.mean(field, lavish)
+    expect release.sum.value == F64(values.sum()) and release.count?.value == F64(values.size)
+  }
+}
+
+test "each field's totals are those of a plain list" (rows: List<Answer>) {
+  expect_plain_totals(rows)
+}
+
+test "each row of a long survey counts exactly once" {
+  expect_plain_totals(List.filled_by(70_000, index => Answer {
+    age: if index % 7 == 0 { none } else { i16(index % 150) },
+    savings: i16(index % 8000 - 6000),
+  }))
+}
