@@ -88,6 +88,13 @@ pub unique type Dataset<R: Record> {
   claim 0 <= @budget.spent <= @budget.total and @budget.reserved == 0
   claim @budget.spent.units == @ledger.sum(release => release.cost.units)
 
+  // Nothing raises the budget, changes the totals or rewrites the ledger.
+  claim every method {
+    @total() == old @total()
+      and identical(@tallies, old @tallies)
+      and (old @ledger).is_prefix_of(@ledger)
+  }
+
 // Loads one record for each person. The build stops if a numeric field of R lacks a bound.
 pub fn Dataset.new(records: [R], budget: Epsilon) -> Dataset<R> fails LoadError {
   claim succeeds == can_load<R, R>(records, budget)
@@ -132,7 +139,12 @@ fn column<Row: Record>(rows: [Row], field: Str) -> List<F64> fails LoadError {
 }
 
 pub fn Dataset.total(self) -> Epsilon { @budget.total }
-pub fn Dataset.spent(self) -> Epsilon { @budget.spent }
+
+pub fn Dataset.spent(self) -> Epsilon {
+  claim result.units == @ledger.sum(release => release.cost.units)
+
+  @budget.spent
+}
 
 pub fn Dataset.remaining(self) -> Epsilon {
   claim result == @total() - @spent()
@@ -143,6 +155,10 @@ pub fn Dataset.remaining(self) -> Epsilon {
 // Releases the field's sum, with noise whose scale is its sensitivity divided by the cost.
 pub fn Dataset.sum(edit self, field: Str, cost: Epsilon) -> Release fails QueryError uses Random {
   claim if succeeds { @spent() == old @spent() + cost } else { identical(self, old self) }
+  claim succeeds == (old self).can_answer(:sum, field, cost)
+  claim if succeeds {
+    result.answers(:sum, field, cost) and identical(@ledger, old @ledger + [result])
+  }
 
   @release(:sum, field, cost)
 }
@@ -150,6 +166,10 @@ pub fn Dataset.sum(edit self, field: Str, cost: Epsilon) -> Release fails QueryE
 // Releases a noisy sum divided by a noisy count, which get half of the cost each.
 pub fn Dataset.mean(edit self, field: Str, cost: Epsilon) -> Release fails QueryError uses Random {
   claim if succeeds { @spent() == old @spent() + cost } else { identical(self, old self) }
+  claim succeeds == (old self).can_answer(:mean, field, cost)
+  claim if succeeds {
+    result.answers(:mean, field, cost) and identical(@ledger, old @ledger + [result])
+  }
 
   @release(:mean, field, cost)
 }
@@ -157,12 +177,22 @@ pub fn Dataset.mean(edit self, field: Str, cost: Epsilon) -> Release fails Query
 // Does the work of `sum` and `mean`, for a caller that chooses between them at run time.
 pub fn Dataset.release(edit self, statistic: Statistic, field: Str, cost: Epsilon) -> Release
     fails QueryError uses Random {
-  claim succeeds
-    == (statistic.least_cost <= cost <= (old self).remaining() and (old @tallies).has(field))
-  claim @total() == old @total() and identical(@tallies, old @tallies)
+  claim succeeds == (old self).can_answer(statistic, field, cost)
   claim if fails { identical(self, old self) and noise.laplace never called }
-  claim if succeeds { result.cost == cost and @spent() == old @spent() + cost }
+  claim if succeeds {
+    result.answers(statistic, field, cost) and @spent() == old @spent() + cost
+  }
+
   claim if succeeds { identical(@ledger, old @ledger + [result]) }
+
+  // A refusal repeats only the query and the budget.
+  claim if cost < statistic.least_cost {
+    fails :cost_too_small(least) and least == statistic.least_cost
+  } else if cost > (old self).remaining() {
+    fails :over_budget(asked, left) and asked == cost and left == (old self).remaining()
+  } else if not (old @tallies).has(field) {
+    fails :unknown_field(name) and name == field
+  }
 
   // The figures come from the field that was asked for.
   claim before Tally.noisy_sum(tally, _) { identical((old @tallies).get(field), some(tally)) }
@@ -178,6 +208,19 @@ pub fn Dataset.release(edit self, statistic: Statistic, field: Str, cost: Epsilo
     match statistic {
       :sum => sum_cost == cost
       :mean => every Tally.noisy_count(_, count_cost) returned _ { sum_cost + count_cost == cost }
+    }
+  }
+
+  // A release shows the figures that were drawn, and its value is worked out from those alone.
+  claim if succeeds {
+    every Tally.noisy_sum(tally, paid) returned steps {
+      result.sum.shows_sum(steps, tally.bounds, paid) and result.has_right_value(tally.bounds)
+    }
+  }
+
+  claim if succeeds {
+    every Tally.noisy_count(_, paid) returned people {
+      result.count is some(count) and count.shows_count(people, paid)
     }
   }
 
@@ -221,6 +264,12 @@ fn answer(
 // Noise can take a count to zero or below, and a mean out of bounds. Refusing to answer then would
 // reveal something at no cost, so the mean is made sensible, using only figures that are released.
 fn mean_of(sum: F64, count: F64, bounds: Bounds) -> F64 {
+  // Whatever the noise was, it's a value that the field could have.
+  spec lowest = bounds.grid.to_number(F64(bounds.low))
+  spec highest = bounds.grid.to_number(F64(bounds.high))
+
+  claim if lowest <= highest { not result < lowest and not result > highest }
+
   low = bounds.grid.to_number(F64(bounds.low))
   high = bounds.grid.to_number(F64(bounds.high))
   (sum / max(count, 1.0)).clamp(low, high)
@@ -250,7 +299,7 @@ spec fn has_nan<Row: Record>(rows: [Row], field: Str) -> Bool {
 }
 
 spec fn Dataset.is_unspent(self, budget: Epsilon) -> Bool {
-  @budget.total == budget and @budget.spent == 0 and @ledger.is_empty()
+  @total() == budget and @spent() == 0 and @ledger.is_empty()
 }
 
 // Returns true if there's a tally under each of R's numeric field names and no others, which has
@@ -267,6 +316,43 @@ spec fn are_tallies_of<Row: Record>(
   (every field in fields { tallies.has(field.name) }) and every name, tally in tallies {
     fields.last_where(field => field.name == name)?.bounds == tally.bounds
       and tally.is_total_of(rows.filter_map(row => row.number(name)))
+  }
+}
+
+spec fn Dataset.can_answer(self, statistic: Statistic, field: Str, cost: Epsilon) -> Bool {
+  figures = if statistic is :mean { 2 } else { 1 }
+  @tallies.has(field) and figures <= cost.units <= @total().units - @spent().units
+}
+
+// Returns true if the release names this query, and divides its cost as it should.
+spec fn Release.answers(self, statistic: Statistic, field: Str, cost: Epsilon) -> Bool {
+  @statistic == statistic and @field == field and @cost == cost and match statistic {
+    :sum => @count is none and @sum.cost == cost
+    :mean => @count is some(count)
+      and @sum.cost + count.cost == cost
+      and 0 <= @sum.cost.units - count.cost.units <= 1
+  }
+}
+
+spec fn Measurement.shows_sum(self, steps: i128, bounds: Bounds, cost: Epsilon) -> Bool {
+  identical(@value, bounds.grid.to_number(F64(steps)))
+    and identical(@sensitivity, bounds.grid.to_number(F64(bounds.sensitivity())))
+    and @cost == cost
+}
+
+spec fn Measurement.shows_count(self, people: i128, cost: Epsilon) -> Bool {
+  identical(@value, F64(people)) and @sensitivity == 1.0 and @cost == cost
+}
+
+// The prover can't follow how steps become numbers, so it's only tested that the bounds stay in
+// order and that the quotient is a number.
+spec fn Release.has_right_value(self, bounds: Bounds) -> Bool {
+  count = @count else return identical(@value, @sum.value)
+  low = bounds.grid.to_number(F64(bounds.low))
+  high = bounds.grid.to_number(F64(bounds.high))
+  quotient = @sum.value / if count.value < 1.0 { 1.0 } else { count.value }
+  if low <= high and not quotient.is_nan() {
+    @value == if quotient < low { low } else if quotient > high { high } else { quotient }
   }
 }
 

@@ -1,5 +1,5 @@
 import clock { FakeRandom }
-import privacy { Dataset, Measurement, Release }
+import privacy { Dataset, Epsilon, Measurement, Release }
 import ./survey { Response, lavish, three_people }
 
 with Random = FakeRandom { seed: 7 }
@@ -51,6 +51,30 @@ test "a mean of no records is still answered, and within the bounds" {
   expect survey.ledger.any(release => count_in(release).value < 0.0)
 }
 
+test "however wild the noise, a mean is worked out from the figures that it shows" {
+  (field, low, high) = each(("age", 0.0, 120.0), ("hours", 0.0, 80.0), ("savings", -5000.0, 1000.0))
+  var survey = three_people(1000)
+  for _ in 0..1000 {
+    release = survey.mean(field, 1)
+    count = count_in(release).value
+    quotient = if count >= 1.0 { release.sum.value / count } else { release.sum.value }
+    expect release.value == min(max(quotient, low), high)
+  }
+
+  // The noise took the mean past both bounds, and left a count below 1 with a sum between them.
+  expect survey.ledger.any(release => release.value == low)
+  expect survey.ledger.any(release => release.value == high)
+  expect survey.ledger.any(release => count_in(release).value < 1.0 and low < release.value < high)
+}
+
+test "a mean's release names its field, and the sensitivity of each figure" {
+  (field, sensitivity) = each(("age", 120.0), ("hours", 80.0), ("savings", 5000.0))
+  var survey = three_people(1)
+  release = survey.mean(field, 1)
+  expect release.field == field and survey.ledger == [release]
+  expect release.sum.sensitivity == sensitivity and count_in(release).sensitivity == 1.0
+}
+
 test "a mean that's refused spends neither half" {
   var survey = three_people(1)
   expect survey.mean("age", 1.5) fails :over_budget(1.5, 1)
@@ -60,4 +84,22 @@ test "a mean that's refused spends neither half" {
   expect survey.remaining() == 1 and survey.ledger.is_empty()
   expect Random.below never called
   expect survey.mean("age", 0.000002) succeeds
+}
+
+data Extremes {
+  huge: F64 where 1e307 <= it <= 1.7e308,
+  tiny: F64 where -1e-320 <= it <= -5e-324,
+  fixed: Int where 7 <= it <= 7,
+  zero: F64 where 0 <= it <= 0,
+}
+
+test "a mean stays within even the most extreme bounds" (people: u8) {
+  record = Extremes { huge: 1.7e308, tiny: -1e-320, fixed: 7, zero: 0.0 }
+  var survey = Dataset<Extremes>.new(List.filled(people, record), 10)
+  for cost in [Epsilon(0.000002), 1] {
+    expect 1e307 <= survey.mean("huge", cost).value <= 1.7e308
+    expect -1e-320 <= survey.mean("tiny", cost).value <= -5e-324
+    expect survey.mean("fixed", cost).value == 7.0
+    expect survey.mean("zero", cost).value == 0.0
+  }
 }
