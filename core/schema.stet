@@ -1,5 +1,7 @@
 // Reads a record type's numeric fields and their declared bounds.
 
+part every_kind
+
 import type_parts { Refused }
 import ./bounds { Bounds }
 import ./value { Value, is_numeric, ranges_on }
