@@ -30,6 +30,7 @@ pub data Bounds { low: Steps, high: Steps, grid: Grid } where low <= high
 // Returns the number in steps, or the nearer bound if it's outside them.
 pub fn Bounds.clamp(self, number: F64) -> Int {
   claim @low <= result <= @high
+  claim if @grid.to_steps(number).to_int() is some(steps) { result == steps.clamp(@low, @high) }
 
   @grid.to_steps(number).to_int_clamped(@low, @high)
 }

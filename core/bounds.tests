@@ -26,6 +26,14 @@ test "a value between two steps goes to the nearer one" {
   expect cents.grid.to_number(1999.0) == 19.99
 
   quarters = Bounds { low: 0, high: 40, grid: :binary(2) }
-  expect quarters.clamp(1.3) == 5
+  expect quarters.clamp(1.3) == 5 and quarters.clamp(1.4) == 6
   expect quarters.grid.to_number(5.0) == 1.25
+}
+
+test "a decimal of up to 15 digits keeps its exact value" (units: i32, factor: u16) {
+  places = each(0..=18)
+  steps = Int(units) * factor
+  bounds = Bounds { low: -Int.max_value(), high: Int.max_value(), grid: :decimal(u8(places)) }
+  number = F64.from_decimal(steps, -places)
+  expect bounds.clamp(number) == steps and bounds.grid.to_number(F64(steps)) == number
 }

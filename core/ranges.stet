@@ -17,6 +17,15 @@ const float_digits = 53
 
 // For integers and decimals, whose step is their last digit. `parse` reads a bound as steps.
 pub fn exact_bounds(ranges: [Range], places: u8, parse: fn(Str) -> Int?) -> Bounds fails Problem {
+  claim if succeeds { has_both_ends(ranges) and result.grid == :decimal(places) }
+
+  // The bounds hold every value that the ranges allow, and no other.
+  claim if succeeds {
+    every steps: Int {
+      (result.low <= steps <= result.high) == every range in ranges { allows(range, steps, parse) }
+    }
+  }
+
   (low, high) = tightest(
     ranges.filter_map(range => range.low).map(end => exact_end(end, 1, parse)),
     ranges.filter_map(range => range.high).map(end => exact_end(end, -1, parse)),
@@ -28,6 +37,8 @@ pub fn exact_bounds(ranges: [Range], places: u8, parse: fn(Str) -> Int?) -> Boun
 // For floats, whose step is the last binary digit of the larger bound. That bound is then a whole
 // number of steps, so the sensitivity is exactly its magnitude.
 pub fn float_bounds(ranges: [Range], parse: fn(Str) -> F64?) -> Bounds fails Problem {
+  claim if succeeds { has_both_ends(ranges) }
+
   (low, high) = tightest(
     ranges.filter_map(range => range.low).map(end => float_end(end, 1, parse)),
     ranges.filter_map(range => range.high).map(end => float_end(end, -1, parse)),
@@ -66,4 +77,24 @@ fn steps_inside(grid: Grid, bound: F64, inward: Inward) -> Steps {
   is_outside = (grid.to_number(nearest) - bound) * F64(inward) < 0.0
   steps = nearest.to_int() else panic("the grid gives a bound at most 53 binary digits")
   if is_outside { steps + inward } else { steps }
+}
+
+spec fn has_both_ends(ranges: [Range]) -> Bool {
+  ranges.any(range => range.low is not none) and ranges.any(range => range.high is not none)
+}
+
+spec fn allows(range: Range, steps: Int, parse: fn(Str) -> Int?) -> Bool {
+  is_above = if range.low is some(end) {
+    parse(end.words) is some(low) and if end.is_open { low < steps } else { low <= steps }
+  } else {
+    true
+  }
+
+  is_below = if range.high is some(end) {
+    parse(end.words) is some(high) and if end.is_open { steps < high } else { steps <= high }
+  } else {
+    true
+  }
+
+  is_above and is_below
 }

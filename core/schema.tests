@@ -74,6 +74,8 @@ data One<T> { age: Age, x: T }
 type AtLeastZero = Int where it >= 0
 type AtMostTen = F64 where it <= 10
 type Small = Int where it.abs() <= 5
+type OrUnknown = Int where 0 <= it <= 10 or it == 999
+type Negated = Int where -10 <= -it <= 5
 type Huge = u64 where 0 <= it <= 18_000_000_000_000_000_000
 
 data Relative { limit: Age, used: Int } where 0 <= used, used <= limit
@@ -86,7 +88,16 @@ test "a field that lacks a bound is refused by name" {
 
 test "a condition that isn't a plain range isn't a bound" {
   expect refusal<One<Small>>() == "One.x has no bounds"
+  expect refusal<One<OrUnknown>>() == "One.x has no bounds"
+  expect refusal<One<Negated>>() == "One.x has no bounds"
   expect refusal<Relative>() == "Relative.used has no upper bound"
+}
+
+data Household { smokes: Bool, age: Age, child: One<Age>, pets: List<Text> }
+  where not smokes or age <= 50, child.age <= 17, pets.size <= 3
+
+test "a limit that's conditional, or is on something else, doesn't lower the sensitivity" {
+  expect described<Household>() == ["age 0..120"]
 }
 
 test "no type of number gets by without bounds" {
