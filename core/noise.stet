@@ -13,6 +13,13 @@ const million = 1_000_000
 pub fn laplace(sensitivity: Int, cost: Cost) -> i128 {
   require sensitivity >= 0
 
+  // The noise comes from the caller's Random, and is neither capped nor scaled down.
+  claim if sensitivity > 0 { Random.below called }
+  claim before geometric(asked) { asked == sensitivity }
+  claim if sensitivity > 0 {
+    last geometric(_) returned n and result.abs() == n / cost.units
+  }
+
   // A figure that nobody can change has nothing to hide.
   if sensitivity == 0 { return 0 }
 
@@ -32,10 +39,27 @@ type Sensitivity = Int where it > 0
 
 // Returns each n >= 0 with a probability in proportion to exp(-n / span).
 fn geometric(sensitivity: Sensitivity) -> i128 {
+  // Only a lost draw ends the growth. Noise with a limit would give a person away whenever an
+  // answer could only have come about with them, and that's too rare for a sample to show.
+  spec whole = i128(sensitivity) * 1_000_000
+
+  claim last survives(tried, _) returned false and tried == whole
+  claim result >= 0 and result / whole == survives(whole, _).calls.size - 1
+
   span = i128(sensitivity) * million
   var n = below_span(sensitivity)
-  while not survives(n, sensitivity) { n = below_span(sensitivity) }
-  while survives(span, sensitivity) { n += span }
+  while not survives(n, sensitivity) {
+    invariant survives(whole, _).calls.size == 0
+
+    n = below_span(sensitivity)
+  }
+
+  while survives(span, sensitivity) {
+    invariant n >= 0 and n / whole == survives(whole, _).calls.size
+
+    n += span
+  }
+
   n
 }
 
@@ -51,5 +75,10 @@ fn survives(n: i128, sensitivity: Sensitivity) -> Bool {
 
 // Returns each number below the span equally often. It takes two draws, as it may not fit an Int.
 fn below_span(sensitivity: Sensitivity) -> i128 {
+  claim 0 <= result < sensitivity * 1_000_000
+  claim Random.below.calls.map(call => call.args.n) == [sensitivity, 1_000_000]
+  claim Random.below.calls[0].result == result / 1_000_000
+  claim Random.below.calls[1].result == result % 1_000_000
+
   i128(Random.below(sensitivity)) * million + Random.below(million)
 }

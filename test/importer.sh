@@ -7,7 +7,7 @@ work=$(mktemp -d)
 trap 'rm -rf "$work"' EXIT
 cd "$work"
 mkdir src
-cp "$package/package.stet" .
+head -n 1 "$package/package.stet" >package.stet  # Only the version of Stet.
 stet add "$package" health/privacy >/dev/null
 echo '  may use Random' >>package.stet
 
