@@ -1,5 +1,5 @@
 import clock { FakeRandom }
-import privacy { Dataset, Epsilon }
+import privacy { Dataset, Epsilon, LoadError, QueryError }
 import ./survey { Response, lavish, three_people }
 
 with Random = FakeRandom { seed: 7 }
@@ -64,4 +64,11 @@ test "a budget may be zero, but not negative" {
 test "a release prints as a line of the ledger" {
   var survey = three_people(lavish)
   expect "{survey.sum("age", lavish)}" == "sum of age: 195 (cost 1000000000.000000)"
+}
+
+test "each refusal says what was wrong" {
+  expect "{QueryError.cost_too_small(0.000002)}" == "the query has to cost at least 0.000002"
+  expect "{QueryError.unknown_field("height")}" == "there's no numeric field named height"
+  expect "{LoadError.negative_budget}" == "the budget is negative"
+  expect "{LoadError.not_a_number(3, "hours")}" == "hours isn't a number in the row at index 3"
 }
