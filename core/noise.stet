@@ -20,6 +20,11 @@ pub fn laplace(sensitivity: Int, cost: Cost) -> i128 {
     last geometric(_) returned n and result.abs() == n / cost.units
   }
 
+  // Only a zero is ever drawn again.
+  claim before geometric(_) {
+    every geometric(_) returned n { n < cost.units }
+  }
+
   // A figure that nobody can change has nothing to hide.
   if sensitivity == 0 { return 0 }
 
