@@ -60,22 +60,50 @@ leave out a number such as an id, or to use a record with private fields, write
 - Publish releases and not how long they took, which depends on the noise.
 
 ## What's proved
-- Spending never exceeds the total, and always equals the sum of the costs in the ledger.
+Each proof is about calls that return. Those about a Dataset hold for any record type.
+
+**The budget**
+- Spending never exceeds the total, and always equals the sum of the costs in the ledger. No method
+  changes the total, or an entry that's already in the ledger.
 - A query is answered exactly when its field is known, and its cost is within what remains and at
   least a millionth (two for a mean). It then spends that cost and is added to the ledger.
-- A query that's refused changes nothing and draws no noise.
-- Every value that's added lies within the bounds that were read for its field, and the sensitivity
-  is their largest magnitude. So one value more or less moves a sum by at most the sensitivity.
+- A query that's refused changes nothing and draws no noise. The refusal holds only what was asked
+  for, the least cost or what remains.
+
+**From rows to totals**
+- Loading succeeds unless the budget is negative or a field's value is NaN.
+- Each field's sum and count take in each row's value of that field exactly once, clamped into the
+  bounds that were read for it. The sensitivity is the largest magnitude within those bounds.
+- So if two lists of rows load, and one has a row more, their sums differ by at most the sensitivity
+  and their counts by at most one. They have the same fields and bounds.
+- A field is read as its own value, to the precision of an F64. This is proved for one record, which
+  has a field of each numeric type (core/every_kind.stet). For other records it's only tested.
+- Given the ranges in a field's `where`, bounds are only found if there's a lower and an upper end.
+  An integer's or a Decimal's bounds then hold just the values that all those ranges allow.
+
+**From totals to a release**
 - Each noisy sum or count is the exact one plus one new draw of noise, which is asked for with that
   sensitivity (1 for a count). The costs of a query's draws add up to what it's charged.
+- A release names the statistic and the field that were asked for, and shows each figure that was
+  drawn with its sensitivity and cost.
+- A mean is the noisy sum over the noisy count, or over 1 if that's more, clamped into the bounds.
+  This assumes that the bounds are still in order as F64s and that the quotient isn't NaN, which are
+  only tested.
+- The noise isn't capped, and a large draw is never thrown away. This says nothing of how likely
+  each draw is.
 
-The compiler keeps the exact figures sealed in core/tally.stet, and won't let a Dataset be copied or
-printed.
+## What the compiler checks
+- The exact figures are sealed in core/tally.stet. The function that unseals them is reached only to
+  add noise, in a query that's charged. test/sealed.sh fails if that module offers anything new.
+- A Dataset can't be copied or printed, and the package never provides a `Random` of its own.
 
 ## What's only tested
-- Reading the bounds from a type, and refusing a field that lacks one.
-- Taking one value from each row, and clamping it to the *nearest* allowed value.
+- Finding a type's numeric fields and the ranges in their `where`, reading the numbers in those, and
+  stopping the build for a field that lacks a bound. Also that valid bounds are accepted.
+- Working out a float's bounds from its ranges. NOTES.md has one case in which they're slightly off.
+- Converting between numbers and whole steps, which both clamping and a release's figures rely on,
+  and that a value too large for an Int goes to the *nearer* bound.
 - That the noise has the Laplace distribution, and so the privacy guarantee as a whole.
-- Turning the noisy figures into the numbers in a release, which includes a mean's division.
+- Which row and field a `:not_a_number` names, and the text of a release or a refusal.
 
 Overflow in the noise is checked at run time.
