@@ -120,6 +120,12 @@ test "no type of number gets by without bounds" {
   expect refusals.all(message => message == "One.x has no bounds")
 }
 
+data Visits { visits: Size }
+
+test "a count that's only declared as a Size is refused" {
+  expect refusal<Visits>() == "Visits.visits has no upper bound"
+}
+
 test "a tuple is refused" {
   expect refusal<(Age, Age)>() == "A tuple has no field names to query by."
 }
