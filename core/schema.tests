@@ -126,6 +126,38 @@ test "a count that's only declared as a Size is refused" {
   expect refusal<Visits>() == "Visits.visits has no upper bound"
 }
 
+// Returns true if a field of this type is refused for want of a bound, however the record holds it.
+fn lacks_a_bound<T: Value + Owned>() -> Bool {
+  refusals = [
+    refusal<One<T>>(),
+    refusal<One<T?>>(),
+    refusal<One<Box<T>>>(),
+    refusal<One<Frozen<T>>>(),
+  ]
+
+  refusals.all(message => message.starts_with("One.x has no ") and message.contains("bound"))
+}
+
+type Count = Size where it >= 1
+
+test "what a type of number can hold is never taken for its bounds" {
+  // These are all the integers and floats in the language and its prelude.
+  expect lacks_a_bound<Int>() and lacks_a_bound<i128>()
+  expect lacks_a_bound<i8>() and lacks_a_bound<i16>() and lacks_a_bound<i32>()
+  expect lacks_a_bound<u8>() and lacks_a_bound<u16>() and lacks_a_bound<u32>()
+  expect lacks_a_bound<u64>() and lacks_a_bound<Ascii>() and lacks_a_bound<WideInt>()
+  expect lacks_a_bound<F32>() and lacks_a_bound<F64>() and lacks_a_bound<Usd>()
+  expect lacks_a_bound<SafeInt>()
+  expect lacks_a_bound<Size>() and lacks_a_bound<Count>()
+}
+
+data Counts { visits: Size where it <= 50, rooms: Count where it <= 9, change: SafeInt }
+  where -3 <= change <= 3
+
+test "the prelude's numbers take the bounds that they're given" {
+  expect described<Counts>() == ["visits 0..50", "rooms 1..9", "change -3..3"]
+}
+
 test "a tuple is refused" {
   expect refusal<(Age, Age)>() == "A tuple has no field names to query by."
 }
