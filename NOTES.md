@@ -18,7 +18,7 @@
 
 ## Other rules
 - Costs compose by plain addition (pure epsilon-differential privacy). Repeating a query costs again, and gets new noise.
-- Only bounds that are written in a `where` count, so a `u8` still needs `0 <= it`. If several limit one side, the tightest wins, and an open bound stops at the last step (see below) that it allows.
+- Only bounds that are written in a `where` count, so a `u8` still needs `0 <= it`. The limits of a `Size` or a `SafeInt` don't count either, except that a `Size` starts at 0. If several limit one side, the tightest wins, and an open bound stops at the last step (see below) that it allows.
 - A type is also refused if it's a tuple, if a field's bounds allow no value, or if a bound is infinite or more than 2^63 - 1 steps from zero.
 - Values and noise are whole numbers of steps (the discrete Laplace distribution), since floating-point noise leaks. A step is 1 for an integer, the last place for a Decimal, and the last binary digit of the larger bound for a float.
 - Values are read and released as F64s, so they keep about 16 digits, and a sum beyond 1.8e308 is infinite.

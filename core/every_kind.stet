@@ -13,6 +13,8 @@ data EveryKind {
   u16: u16,
   u32: u32,
   u64: u64,
+  size: Size,
+  safe: SafeInt,
   f32: F32,
   f64: F64,
   decimal: Hundredths,
@@ -39,6 +41,8 @@ pub proof fn each_kind_of_field_is_read(row: EveryKind) {
   claim is_read_as(row, "u16", F64(row.u16))
   claim is_read_as(row, "u32", F64(row.u32))
   claim is_read_as(row, "u64", F64(row.u64))
+  claim is_read_as(row, "size", F64(row.size))
+  claim is_read_as(row, "safe", F64(row.safe))
   claim is_read_as(row, "f32", F64(row.f32))
   claim is_read_as(row, "f64", row.f64)
   claim is_read_as(row, "decimal", F64(row.decimal))

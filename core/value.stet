@@ -1,6 +1,6 @@
 // Says, for each type that a field can have, whether it's numeric and what its bounds are.
 
-import type_parts { Optional, Range, Rule }
+import type_parts { End, Optional, Range, Rule }
 import ./bounds { Bounds }
 import ./ranges { Problem, exact_bounds, float_bounds }
 
@@ -60,9 +60,25 @@ u64 is Integer {
   fn to_float(self) -> F64 { F64(self) }
 }
 
+// Its own `where` only says what an F64 can hold, so it needs bounds as an Int does.
+SafeInt is Integer {
+  fn to_float(self) -> F64 { F64(self) }
+}
+
 every Integer is Value {
   fn bounds(outer: [Range]) -> Bounds? fails Problem { exact_bounds(outer, 0, Str.to_int) }
   fn number(self) -> F64? { Integer.to_float(self) }
+}
+
+// A count is never negative. But its limit of 2^56 isn't the analyst's bound, and would drown every
+// answer in noise.
+Size is Value {
+  fn bounds(outer: [Range]) -> Bounds? fails Problem {
+    zero = End { words: "0", whole: 0, is_open: false }
+    exact_bounds(outer + [Range { part: "", unit: :number, low: zero, high: none }], 0, Str.to_int)
+  }
+
+  fn number(self) -> F64? { F64(self) }
 }
 
 every Decimal is Value {
