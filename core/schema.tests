@@ -175,3 +175,26 @@ test "a raw row needs a number for each numeric field" {
 
   expect shared_fields<Mixed, MisspelledAge>() fails Refused { .. }
 }
+
+const tenth: F32 = 0.1
+const seven_tenths: F64 = 0.7
+const odd: F64 = 16_777_217
+const fortune: Usd = 99_999_999_999_999.99
+
+data ByConstants {
+  double: F64 where 0 <= it <= tenth,
+  single: F32 where 0 <= it < seven_tenths,
+  large: F32 where 0 <= it < odd,
+  wealth: Usd where 0 <= it <= fortune,
+}
+
+fn Bounds.covers(self, number: F64) -> Bool { number.abs() <= @grid.to_number(F64(@sensitivity())) }
+
+// The type accepts each of these.
+const largest = ByConstants { double: tenth, single: 0.7, large: 16_777_216, wealth: fortune }
+const by_constants = fields_of<ByConstants, ByConstants>.map(field => field.bounds)
+
+expect by_constants[0].covers(largest.double)
+expect by_constants[1].covers(largest.single)
+expect by_constants[2].covers(largest.large)
+expect by_constants[3].sensitivity() >= largest.wealth.units
