@@ -5,7 +5,7 @@
 - **Can a person have several records?** We assume one each. The package can't tell, and someone with k records is protected at k times the cost.
 - **Should the budget outlive the program?** The spec doesn't mention saving, so it doesn't. Loading the same records again starts a new budget.
 - **How does a value get outside bounds that its type enforces?** It can't, so a dataset also accepts raw rows of another type with the same field names, and clamps those.
-- **Is it enough to take a bound at its printed digits?** We assume so, since Stet gives us only those, and not the bound's type. It matters only if a float field is bounded by a constant of the other size. An `F64` with `it <= tenth`, where `tenth` is the `F32` 0.1, allows 0.10000000149 but gets a sensitivity of 0.1, which falls short of rule 2. Nobody is less protected, as the value is clamped to 0.1 too.
+- **May a value be clamped to a constant's digits, and not to its exact value?** We assume so. Stet gives us a constant that isn't an integer only as about 16 digits, with no type. So if `tenth` is the `F32` 0.1, an `F64` with `tenth <= it` is clamped to 0.1, though the real bound is 0.10000000149. That falls short of rule 3 by a hair, and the same can happen to an `F32` with an `F64` constant, or a Decimal with a constant of over 15 digits. Nobody is less protected, as the sensitivity covers both values. We could instead clamp to the narrower one, which would alter valid answers under ordinary constants, or refuse such constants.
 
 ## Rules that must always hold
 1. A numeric field that lacks a lower or an upper bound is refused before any query runs.
@@ -19,6 +19,7 @@
 ## Other rules
 - Costs compose by plain addition (pure epsilon-differential privacy). Repeating a query costs again, and gets new noise.
 - Only bounds that are written in a `where` count, so a `u8` still needs `0 <= it`. The limits of a `Size` or a `SafeInt` don't count either, except that a `Size` starts at 0. If several limit one side, the tightest wins, and an open bound stops at the last step (see below) that it allows.
+- If a condition names a constant, the sensitivity covers every value that its bounds' digits may stand for. So an `F64` that's limited by a constant of 99.9 gets 99.9000015, in case that's an `F32`. A condition with only literals, and a bound that's an integer, get no more than they need.
 - A type is also refused if it's a tuple, if a field's bounds allow no value, or if a bound is infinite or more than 2^63 - 1 steps from zero.
 - Values and noise are whole numbers of steps (the discrete Laplace distribution), since floating-point noise leaks. A step is 1 for an integer, the last place for a Decimal, and the last binary digit of the larger bound for a float.
 - Values are read and released as F64s, so they keep about 16 digits, and a sum beyond 1.8e308 is infinite.

@@ -73,13 +73,15 @@ Each proof is about calls that return. Those about a Dataset hold for any record
 **From rows to totals**
 - Loading succeeds unless the budget is negative or a field's value is NaN.
 - Each field's sum and count take in each row's value of that field exactly once, clamped into the
-  bounds that were read for it. The sensitivity is the largest magnitude within those bounds.
+  bounds that were read for it. The sensitivity is never below the largest magnitude within those
+  bounds.
 - So if two lists of rows load, and one has a row more, their sums differ by at most the sensitivity
   and their counts by at most one. They have the same fields and bounds.
 - A field is read as its own value, to the precision of an F64. This is proved for one record, which
   has a field of each numeric type (core/every_kind.stet). For other records it's only tested.
 - Given the ranges in a field's `where`, bounds are only found if there's a lower and an upper end.
-  An integer's or a Decimal's bounds then hold just the values that all those ranges allow.
+  An integer's or a Decimal's bounds then hold just the values that all those ranges allow, taking
+  each bound at the digits that Stet gives for it. Of the Decimals, this is proved for `Decimal(2)`.
 
 **From totals to a release**
 - Each noisy sum or count is the exact one plus one new draw of noise, which is asked for with that
@@ -100,7 +102,9 @@ Each proof is about calls that return. Those about a Dataset hold for any record
 ## What's only tested
 - Finding a type's numeric fields and the ranges in their `where`, reading the numbers in those, and
   stopping the build for a field that lacks a bound. Also that valid bounds are accepted.
-- Working out a float's bounds from its ranges. NOTES.md has one case in which they're slightly off.
+- Working out a float's bounds from its ranges.
+- That the sensitivity of a float or a Decimal covers a constant whose digits aren't its exact value,
+  and is little more than it needs to be. NOTES.md says how clamping treats such a constant.
 - Converting between numbers and whole steps, which both clamping and a release's figures rely on,
   and that a value too large for an Int goes to the *nearer* bound.
 - That the noise has the Laplace distribution, and so the privacy guarantee as a whole.

@@ -24,8 +24,14 @@ pub fn Grid.to_number(self, steps: F64) -> F64 {
   }
 }
 
-// Both ends are included.
-pub data Bounds { low: Steps, high: Steps, grid: Grid } where low <= high
+pub data Bounds {
+  // Both ends are included.
+  low: Steps,
+  high: Steps,
+  grid: Grid,
+  // A magnitude that the sensitivity has to cover too, as an approximate bound may allow it.
+  reach: Steps = 0,
+} where low <= high
 
 // Returns the number in steps, or the nearer bound if it's outside them.
 pub fn Bounds.clamp(self, number: F64) -> Int {
@@ -38,9 +44,10 @@ pub fn Bounds.clamp(self, number: F64) -> Int {
 // Returns the most steps by which adding or removing one record can change a sum.
 pub fn Bounds.sensitivity(self) -> Int {
   claim every value in @low..=@high { -result <= value <= result }
+  claim result >= @reach
 
   // It's no larger than it has to be, since that would only add noise.
-  claim result >= 0 and (result == @high or result == -@low)
+  claim result >= 0 and (result == @high or result == -@low or result == @reach)
 
-  max(@low.abs(), @high.abs())
+  max(max(@low.abs(), @high.abs()), @reach)
 }

@@ -51,3 +51,8 @@ pub proof fn each_kind_of_field_is_read(row: EveryKind) {
   claim is_read_as(row, "optional", row.optional.map(value => F64(value)))
   claim is_read_as(row, "text", none) and is_read_as(row, "missing", none)
 }
+
+// A generic function's claims are only proved for the types that something calls it with.
+pub fn bounds_in_hundredths(given: [ranges.Range]) -> Bounds fails ranges.Problem {
+  ranges.decimal_bounds<Hundredths>(given)
+}

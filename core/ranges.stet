@@ -1,8 +1,19 @@
 // Works out a field's bounds from the ranges in its `where` conditions. Where several ranges limit
 // the same side, the tightest one wins.
 
-import type_parts { End, Range }
+import type_parts { Rule }
 import ./bounds { Bounds, Grid, Steps }
+
+pub data Range { low: End?, high: End? }
+
+pub data End {
+  words: Str,
+  whole: Int?,
+  is_open: Bool,
+  // type_parts gives a constant that isn't an integer as the digits of the nearest F64, and doesn't
+  // give its type. Values are clamped to those digits, but the real bound may be just past them.
+  is_approximate: Bool = false,
+}
 
 pub table Problem | explanation: Str {
   no_bounds       | "has no bounds"
@@ -15,9 +26,36 @@ pub table Problem | explanation: Str {
 // How many binary digits an F64 has.
 const float_digits = 53
 
+// Returns the ranges that the rules put on a field's value. A type's own `it` is named "".
+pub fn ranges_on(name: Str, rules: [Rule]) -> List<Range> {
+  rules.filter_map(rule => {
+    range = try rule.range
+    if range.part != name or range.unit is not :number { return none }
+
+    has_constant = names_a_constant(rule.source, if name == "" { "it" } else { name })
+    Range { low: end_of(range.low, has_constant), high: end_of(range.high, has_constant) }
+  })
+}
+
+const punctuation = ascii_set(" \n<=>().+-")
+
+// Anything that it doesn't know counts as a constant, which can only raise the sensitivity.
+fn names_a_constant(condition: Str, subject: Str) -> Bool {
+  condition.split_in(punctuation).any(word => {
+    word.get(0) is some(first) and not first.is_digit() and word != subject and word != "and"
+  })
+}
+
+fn end_of(given: type_parts.End?, has_constant: Bool) -> End? {
+  type_parts.End { words, whole, is_open } = try given
+  End { words, whole, is_open, is_approximate: has_constant and whole is none }
+}
+
 // For integers and decimals, whose step is their last digit. `parse` reads a bound as steps.
 pub fn exact_bounds(ranges: [Range], places: u8, parse: fn(Str) -> Int?) -> Bounds fails Problem {
-  claim if succeeds { has_both_ends(ranges) and result.grid == :decimal(places) }
+  claim if succeeds {
+    has_both_ends(ranges) and result.grid == :decimal(places) and result.reach == 0
+  }
 
   // The bounds hold every value that the ranges allow, and no other.
   claim if succeeds {
@@ -26,27 +64,49 @@ pub fn exact_bounds(ranges: [Range], places: u8, parse: fn(Str) -> Int?) -> Boun
     }
   }
 
-  (low, high) = tightest(
-    ranges.filter_map(range => range.low).map(end => exact_end(end, 1, parse)),
-    ranges.filter_map(range => range.high).map(end => exact_end(end, -1, parse)),
-  )
-
+  (low, high) = tightest(ranges, (end, inward) => exact_end(end, inward, parse))
   Bounds { low, high, grid: :decimal(places) }
 }
 
+// The same, with a sensitivity that also covers an approximate bound.
+pub fn decimal_bounds<D: Decimal>(ranges: [Range]) -> Bounds fails Problem {
+  claim if succeeds {
+    has_both_ends(ranges) and result.grid == :decimal(u8(D.places))
+  }
+
+  claim if succeeds {
+    every steps: Int {
+      (result.low <= steps <= result.high)
+        == every range in ranges { allows(range, steps, read_units<D>) }
+    }
+  }
+
+  written = exact_bounds(ranges, u8(D.places), read_units<D>)
+  (lowest, highest) = tightest(ranges, (end, inward) => {
+    exact_end(end, inward, words => {
+      if end.is_approximate { outermost_units<D>(words, inward) } else { read_units<D>(words) }
+    })
+  })
+
+  Bounds { ..written, reach: max(lowest.abs(), highest.abs()) }
+}
+
 // For floats, whose step is the last binary digit of the larger bound. That bound is then a whole
-// number of steps, so the sensitivity is exactly its magnitude.
+// number of steps, so the sensitivity is exactly its magnitude, unless it's approximate.
 pub fn float_bounds(ranges: [Range], parse: fn(Str) -> F64?) -> Bounds fails Problem {
   claim if succeeds { has_both_ends(ranges) }
 
-  (low, high) = tightest(
-    ranges.filter_map(range => range.low).map(end => float_end(end, 1, parse)),
-    ranges.filter_map(range => range.high).map(end => float_end(end, -1, parse)),
-  )
+  (low, high) = tightest(ranges, (end, inward) => float_end(end, inward, parse))
+  (lowest, highest) = tightest(ranges, (end, inward) => {
+    float_end(end, inward, words => {
+      if end.is_approximate { outermost_float(words, inward) } else { parse(words) }
+    })
+  })
 
   (_, exponent) = max(low.abs(), high.abs()).frexp()
   grid = Grid.binary(i16(float_digits - exponent))
-  Bounds { low: steps_inside(grid, low, 1), high: steps_inside(grid, high, -1), grid }
+  reach = steps_inside(grid, max(lowest.abs(), highest.abs()), 1)
+  Bounds { low: steps_inside(grid, low, 1), high: steps_inside(grid, high, -1), grid, reach }
 }
 
 // The direction from a bound toward the values that it allows.
@@ -58,12 +118,40 @@ fn exact_end(end: End, inward: Inward, parse: fn(Str) -> Int?) -> Steps fails Pr
 }
 
 fn float_end(end: End, inward: Inward, parse: fn(Str) -> F64?) -> F64 fails Problem {
-  written = parse(end.words) else fail :bound_too_large
+  // An integer is exact as an F64, though it may not be as the field's own type.
+  written = end.whole.map(whole => F64(whole)) else parse(end.words) else fail :bound_too_large
   if not written.is_finite() { fail :bound_too_large }
   if end.is_open { written.nextafter(F64(inward) * F64.infinity()) } else { written }
 }
 
-fn tightest<T: Ordered + Copy>(lows: [T], highs: [T]) -> (T, T) fails Problem {
+fn read_units<D: Decimal>(words: Str) -> Int? { D.read(words)?.units }
+
+// A constant is nearer to the F64 that its digits give than to the next one, so it can't pass that.
+fn outermost_units<D: Decimal>(digits: Str, inward: Inward) -> Int? {
+  beyond = next_outward(try digits.to_float(), inward)
+  D.from_float(beyond, if inward == 1 { :ceiling } else { :floor })?.units
+}
+
+// A constant is either the F64 that its digits give, or an F32 that was rounded from a number close
+// to that.
+fn outermost_float(digits: Str, inward: Inward) -> F64? {
+  double = try digits.to_float()
+  single = F64(F32(next_outward(double, inward)))
+  is_further = single.is_finite() and if inward == 1 { single < double } else { single > double }
+  if is_further { single } else { double }
+}
+
+fn next_outward(number: F64, inward: Inward) -> F64 {
+  number.nextafter(F64(-inward) * F64.infinity())
+}
+
+// Returns the greatest of the lower ends, and the least of the upper ones.
+fn tightest<T: Ordered + Copy>(
+  ranges: [Range],
+  value_of: fn(End, Inward) -> T fails Problem,
+) -> (T, T) fails Problem {
+  lows = ranges.filter_map(range => range.low).map(end => value_of(end, 1))
+  highs = ranges.filter_map(range => range.high).map(end => value_of(end, -1))
   if lows.is_empty() and highs.is_empty() { fail :no_bounds }
   low = lows.max() else fail :no_lower_bound
   high = highs.min() else fail :no_upper_bound
@@ -75,7 +163,7 @@ fn tightest<T: Ordered + Copy>(lows: [T], highs: [T]) -> (T, T) fails Problem {
 fn steps_inside(grid: Grid, bound: F64, inward: Inward) -> Steps {
   nearest = grid.to_steps(bound)
   is_outside = (grid.to_number(nearest) - bound) * F64(inward) < 0.0
-  steps = nearest.to_int() else panic("the grid gives a bound at most 53 binary digits")
+  steps = nearest.to_int() else panic("the grid gives a bound at most 54 binary digits")
   if is_outside { steps + inward } else { steps }
 }
 

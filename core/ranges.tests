@@ -2,7 +2,7 @@ fn closed(words: Str) -> End { End { words, whole: none, is_open: false } }
 
 fn open(words: Str) -> End { End { words, whole: none, is_open: true } }
 
-fn between(low: End?, high: End?) -> Range { Range { part: "", unit: :number, low, high } }
+fn between(low: End?, high: End?) -> Range { Range { low, high } }
 
 fn whole(ranges: [Range]) -> (Int, Int) {
   found = exact_bounds(ranges, 0, words => words.to_int())

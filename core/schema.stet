@@ -4,7 +4,8 @@ part every_kind
 
 import type_parts { Refused }
 import ./bounds { Bounds }
-import ./value { Value, is_numeric, ranges_on }
+import ./ranges { ranges_on }
+import ./value { Value, is_numeric }
 
 pub data Field { name: Text, bounds: Bounds }
 

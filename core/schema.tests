@@ -1,7 +1,7 @@
 // Describes each numeric field as "name low..high".
 fn described<R: Record>() -> List<Text> {
   fields_of<R, R>.map(field => {
-    Bounds { low, high, grid } = field.bounds
+    Bounds { low, high, grid, .. } = field.bounds
     "{field.name} {grid.to_number(F64(low))}..{grid.to_number(F64(high))}"
   })
 }
@@ -198,3 +198,24 @@ expect by_constants[0].covers(largest.double)
 expect by_constants[1].covers(largest.single)
 expect by_constants[2].covers(largest.large)
 expect by_constants[3].sensitivity() >= largest.wealth.units
+
+const most = 99.9
+const income = 99_999_999
+
+data Precise {
+  written: F64 where -1.5e-3 <= it <= 99.9,
+  outer: F64,
+  whole: F64 where 0 <= it <= income,
+  narrowed: F64 where -1 <= it <= 0.5,
+  below: Usd where 0 <= it < most,
+  named: F64 where 0 <= it <= most,
+} where outer >= 0 and outer <= 99.9, narrowed <= most
+
+test "the sensitivity is only raised for a constant that may allow more than its digits do" {
+  sensitivities = fields_of<Precise, Precise>.map(field => {
+    field.bounds.grid.to_number(F64(field.bounds.sensitivity()))
+  })
+
+  expect sensitivities == [99.9, 99.9, 99_999_999.0, 1.0, 99.89, F64(F32(99.9))]
+  expect described<Precise>().last() == "named 0..99.9"
+}

@@ -1,8 +1,8 @@
 // Says, for each type that a field can have, whether it's numeric and what its bounds are.
 
-import type_parts { End, Optional, Range, Rule }
+import type_parts { Optional }
 import ./bounds { Bounds }
-import ./ranges { Problem, exact_bounds, float_bounds }
+import ./ranges { End, Problem, Range, decimal_bounds, exact_bounds, float_bounds, ranges_on }
 
 pub trait Value reads {
   // Returns none if the type isn't numeric. `outer` has the ranges that were declared around it.
@@ -15,11 +15,6 @@ pub trait Value reads {
 // Only a numeric type has bounds, or a problem with them.
 pub fn is_numeric<T: Value>() -> Bool {
   (T.bounds([]) is not none) catch _ { true }
-}
-
-// Returns the ranges that the rules put on a field's value. A type's own `it` is named "".
-pub fn ranges_on(name: Str, rules: [Rule]) -> List<Range> {
-  rules.filter_map(rule => rule.range).filter(range => range.part == name and range.unit is :number)
 }
 
 trait Integer { to_float(self) -> F64 }
@@ -75,17 +70,14 @@ every Integer is Value {
 Size is Value {
   fn bounds(outer: [Range]) -> Bounds? fails Problem {
     zero = End { words: "0", whole: 0, is_open: false }
-    exact_bounds(outer + [Range { part: "", unit: :number, low: zero, high: none }], 0, Str.to_int)
+    exact_bounds(outer + [Range { low: zero, high: none }], 0, Str.to_int)
   }
 
   fn number(self) -> F64? { F64(self) }
 }
 
 every Decimal is Value {
-  fn bounds(outer: [Range]) -> Bounds? fails Problem {
-    exact_bounds(outer, u8(Self.places), words => Self.read(words)?.units)
-  }
-
+  fn bounds(outer: [Range]) -> Bounds? fails Problem { decimal_bounds<Self>(outer) }
   fn number(self) -> F64? { F64(self) }
 }
 

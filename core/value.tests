@@ -6,13 +6,14 @@
 fn bounded_by_constant<T: Value>(nearest: F64, is_open: Bool) -> Bounds {
   is_mirrored = each(false, true)
   words = "{if is_mirrored { -nearest } else { nearest }}"
-  zero = End { words: "0", whole: 0, is_open: false }
-  limit = End { words, whole: none, is_open }
+  zero = type_parts.End { words: "0", whole: 0, is_open: false }
+  limit = type_parts.End { words, whole: none, is_open }
   (low, high) = if is_mirrored { (limit, zero) } else { (zero, limit) }
   sign = if is_open { "<" } else { "<=" }
   source = if is_mirrored { "-limit {sign} it <= 0" } else { "0 <= it {sign} limit" }
 
-  rule = Rule { message: none, source, range: Range { part: "", unit: :number, low, high } }
+  range = type_parts.Range { part: "", unit: :number, low, high }
+  rule = type_parts.Rule { message: none, source, range }
   T.bounds(ranges_on("", [rule])) else panic("it's a type of number")
 }
 
