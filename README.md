@@ -91,8 +91,9 @@ Each proof is about calls that return. Those about a Dataset hold for any record
 - A mean is the noisy sum over the noisy count, or over 1 if that's more, clamped into the bounds.
   This assumes that the bounds are still in order as F64s and that the quotient isn't NaN, which are
   only tested.
-- The noise isn't capped, and a large draw is never thrown away. This says nothing of how likely
-  each draw is.
+- The noise keeps growing until a random draw stops it, so it has no cap. Once it's drawn, only a
+  zero is thrown away, and its sign is one toss of a fair coin. This doesn't say how likely each
+  size is.
 
 ## What the compiler checks
 - The exact figures are sealed in core/tally.stet. The function that unseals them is reached only to

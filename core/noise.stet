@@ -20,6 +20,11 @@ pub fn laplace(sensitivity: Int, cost: Cost) -> i128 {
     last geometric(_) returned n and result.abs() == n / cost.units
   }
 
+  // Its sign is one toss of a fair coin, as noise that leans one way gives a person away.
+  claim if result != 0 {
+    last Random.below(sides) returned side and sides == 2 and (result < 0) == (side == 1)
+  }
+
   // Only a zero is ever drawn again.
   claim before geometric(_) {
     every geometric(_) returned n { n < cost.units }
@@ -73,8 +78,23 @@ fn geometric(sensitivity: Sensitivity) -> i128 {
 // With x = n / span, the loop passes k rounds with the probability x^k / k!. So the chance that it
 // stops after an even number is 1 - x + x^2 / 2! - ..., which is the series for exp(-x).
 fn survives(n: i128, sensitivity: Sensitivity) -> Bool {
+  // The series has no last term: only a lost draw ends it, and the answer depends on nothing else.
+  claim result == (below_span.calls.size % 2 == 1)
+  claim before below_span(_) {
+    every below_span(_) returned drawn { drawn < n }
+  }
+
+  claim last below_span(_) returned drawn
+    and (drawn >= n
+      or last Random.below(sides) returned side and sides == below_span.calls.size and side != 0)
+
   var rounds = 0
-  while below_span(sensitivity) < n and Random.below(rounds + 1) == 0 { rounds += 1 }
+  while below_span(sensitivity) < n and Random.below(rounds + 1) == 0 {
+    invariant below_span.calls.size == rounds
+
+    rounds += 1
+  }
+
   rounds % 2 == 0
 }
 
