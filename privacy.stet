@@ -127,8 +127,11 @@ fn column<Row: Record>(rows: [Row], field: Str) -> List<F64> fails LoadError {
   claim if succeeds { identical(result, rows.filter_map(row => row.number(field))) }
 
   var values = List<F64>()
+
+  // Looking the name up in each row would take time in the square of the number of fields.
+  position = Row.position_of(field) else return values
   for index, row in rows {
-    value = row.number(field) else continue
+    value = row.number_at(position) else continue
 
     // A NaN has no nearer bound, so clamping it would be a guess.
     if value.is_nan() { fail :not_a_number(index, field) }

@@ -16,9 +16,15 @@ pub trait Record reads {
   // Refuses the type unless it has a numeric field with this name. That needn't be bounded.
   check_has_number(name: Str) fails Refused
 
-  // Returns the number in the field with this name, if it has one.
-  number(self, name: Str) -> F64?
+  // Returns where the field with this name is among the parts, if there is one.
+  position_of(name: Str) -> Int?
+
+  // Returns the number in the field at this position, if it has one.
+  number_at(self, position: Int) -> F64?
 }
+
+// Returns the number in the field with this name, if it has one. Code looks the name up just once.
+pub spec fn Record.number(self, name: Str) -> F64? { @number_at(try Self.position_of(name)) }
 
 every record of Value is Record {
   fn fields() -> List<Field> fails Refused {
@@ -47,12 +53,19 @@ every record of Value is Record {
     fail Refused { message: "{Self.facts.name} has no numeric field named {name}." }
   }
 
-  fn number(self, name: Str) -> F64? {
+  fn position_of(name: Str) -> Int? {
     for part in Self {
-      if part.name == name { return self[part].number() }
+      if part.name == name { return part.index }
     }
 
     none
+  }
+
+  fn number_at(self, position: Int) -> F64? {
+    match position {
+      for part in Self => self[part].number()
+      else => none
+    }
   }
 }
 
