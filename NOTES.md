@@ -6,6 +6,9 @@
 - **Should the budget outlive the program?** The spec doesn't mention saving, so it doesn't. Loading the same records again starts a new budget.
 - **How does a value get outside bounds that its type enforces?** It can't, so a dataset also accepts raw rows of another type with the same field names, and clamps those.
 - **May a value be clamped to a constant's digits, and not to its exact value?** We assume so. Stet gives us a constant that isn't an integer only as about 16 digits, with no type. So if `tenth` is the `F32` 0.1, an `F64` with `tenth <= it` is clamped to 0.1, though the real bound is 0.10000000149. That falls short of rule 3 by a hair, and the same can happen to an `F32` with an `F64` constant, or a Decimal with a constant of over 15 digits. Nobody is less protected, as the sensitivity covers both values. We could instead clamp to the narrower one, which would alter valid answers under ordinary constants, or refuse such constants.
+- **Should a limit that isn't a plain range stop the build?** It doesn't, if the field has plain bounds too. Stet gives us no range for `type Child = Person where it.age <= 17`, or for `0 <= it <= 17 and it != 9`, so raw values are clamped into the plain bounds alone, and the noise is scaled to those. Refusing them would also refuse rules such as `used <= limit`.
+- **Is a Duration a numeric field?** We assume not. It needs no bounds, and a query for it is refused as an unknown field even if it has them. To release one we'd have to choose a unit.
+- **Should float bounds near 1e308 be refused?** They're accepted. But a sum beyond 1.8e308 is infinite, and its mean is then released as the nearer bound: 1,000 values of 1e306, bounded by 1e308, give a mean of 1e308.
 
 ## Rules that must always hold
 1. A numeric field that lacks a lower or an upper bound is refused before any query runs.

@@ -109,6 +109,7 @@ Each proof is about calls that return. Those about a Dataset hold for any record
 - Converting between numbers and whole steps, which both clamping and a release's figures rely on,
   and that a value too large for an Int goes to the *nearer* bound.
 - That the noise has the Laplace distribution, and so the privacy guarantee as a whole.
+- That loading takes time in proportion to the number of values.
 - Which row and field a `:not_a_number` names, and the text of a release or a refusal.
 
 Overflow in the noise is checked at run time.

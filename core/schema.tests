@@ -100,6 +100,12 @@ test "a limit that's conditional, or is on something else, doesn't lower the sen
   expect described<Household>() == ["age 0..120"]
 }
 
+type Child = Household where it.age <= 17
+
+test "nor does a limit that refines the whole record" {
+  expect described<Child>() == ["age 0..120"]
+}
+
 test "no type of number gets by without bounds" {
   refusals = [
     refusal<One<Int>>(),

@@ -81,6 +81,13 @@ test "each type of number is released with its own value and sensitivity" {
   expect (release.sum.value - value).abs() <= if field is "f32" | "f64" { 1e-7 } else { 0.0 }
 }
 
+data Shift { length: Duration where 0s <= it <= 24h }
+
+test "a Duration isn't a numeric field" {
+  var survey = Dataset<Shift>.new([Shift { length: 8h }], 1)
+  expect survey.sum("length", 1) fails :unknown_field("length")
+}
+
 data Age { age: Int where 18 <= it <= 120 }
 data Raw<T> { age: T }
 
