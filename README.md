@@ -82,6 +82,9 @@ Each proof is about calls that return. Those about a Dataset hold for any record
 - Given the ranges in a field's `where`, bounds are only found if there's a lower and an upper end.
   An integer's or a Decimal's bounds then hold just the values that all those ranges allow, taking
   each bound at the digits that Stet gives for it. Of the Decimals, this is proved for `Decimal(2)`.
+- A field that's bounded only by literals gets no more sensitivity than it needs: it's the magnitude
+  of one of the bounds that its values are clamped to. This too is proved for `Decimal(2)`, and for
+  integers and floats. Telling a literal from a constant in a `where` is only tested.
 
 **From totals to a release**
 - Each noisy sum or count is the exact one plus one new draw of noise, which is asked for with that

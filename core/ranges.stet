@@ -15,6 +15,10 @@ pub data End {
   is_approximate: Bool = false,
 }
 
+fn Range.is_approximate(self) -> Bool {
+  (@low?.is_approximate else false) or (@high?.is_approximate else false)
+}
+
 pub table Problem | explanation: Str {
   no_bounds       | "has no bounds"
   no_lower_bound  | "has no lower bound"
@@ -28,6 +32,10 @@ const float_digits = 53
 
 // Returns the ranges that the rules put on a field's value. A type's own `it` is named "".
 pub fn ranges_on(name: Str, rules: [Rule]) -> List<Range> {
+  spec subject = if name == "" { "it" } else { name }
+
+  claim if not rules.any(rule => names_a_constant(rule.source, subject)) { are_literal(result) }
+
   rules.filter_map(rule => {
     range = try rule.range
     if range.part != name or range.unit is not :number { return none }
@@ -57,6 +65,8 @@ pub fn exact_bounds(ranges: [Range], places: u8, parse: fn(Str) -> Int?) -> Boun
     has_both_ends(ranges) and result.grid == :decimal(places) and result.reach == 0
   }
 
+  claim if succeeds { has_least_sensitivity(result) }
+
   // The bounds hold every value that the ranges allow, and no other.
   claim if succeeds {
     every steps: Int {
@@ -81,7 +91,11 @@ pub fn decimal_bounds<D: Decimal>(ranges: [Range]) -> Bounds fails Problem {
     }
   }
 
+  claim if succeeds and are_literal(ranges) { has_least_sensitivity(result) }
+
   written = exact_bounds(ranges, u8(D.places), read_units<D>)
+  if not ranges.any(Range.is_approximate) { return written }
+
   (lowest, highest) = tightest(ranges, (end, inward) => {
     exact_end(end, inward, words => {
       if end.is_approximate { outermost_units<D>(words, inward) } else { read_units<D>(words) }
@@ -95,18 +109,21 @@ pub fn decimal_bounds<D: Decimal>(ranges: [Range]) -> Bounds fails Problem {
 // number of steps, so the sensitivity is exactly its magnitude, unless it's approximate.
 pub fn float_bounds(ranges: [Range], parse: fn(Str) -> F64?) -> Bounds fails Problem {
   claim if succeeds { has_both_ends(ranges) }
+  claim if succeeds and are_literal(ranges) { has_least_sensitivity(result) }
 
   (low, high) = tightest(ranges, (end, inward) => float_end(end, inward, parse))
+  (_, exponent) = max(low.abs(), high.abs()).frexp()
+  grid = Grid.binary(i16(float_digits - exponent))
+  written = Bounds { low: steps_inside(grid, low, 1), high: steps_inside(grid, high, -1), grid }
+  if not ranges.any(Range.is_approximate) { return written }
+
   (lowest, highest) = tightest(ranges, (end, inward) => {
     float_end(end, inward, words => {
       if end.is_approximate { outermost_float(words, inward) } else { parse(words) }
     })
   })
 
-  (_, exponent) = max(low.abs(), high.abs()).frexp()
-  grid = Grid.binary(i16(float_digits - exponent))
-  reach = steps_inside(grid, max(lowest.abs(), highest.abs()), 1)
-  Bounds { low: steps_inside(grid, low, 1), high: steps_inside(grid, high, -1), grid, reach }
+  Bounds { ..written, reach: steps_inside(grid, max(lowest.abs(), highest.abs()), 1) }
 }
 
 // The direction from a bound toward the values that it allows.
@@ -169,6 +186,18 @@ fn steps_inside(grid: Grid, bound: F64, inward: Inward) -> Steps {
 
 spec fn has_both_ends(ranges: [Range]) -> Bool {
   ranges.any(range => range.low is not none) and ranges.any(range => range.high is not none)
+}
+
+spec fn are_literal(ranges: [Range]) -> Bool {
+  every range in ranges {
+    (if range.low is some(low) { not low.is_approximate })
+      and if range.high is some(high) { not high.is_approximate }
+  }
+}
+
+// Returns true if some value within the bounds moves a sum by the whole sensitivity.
+spec fn has_least_sensitivity(bounds: Bounds) -> Bool {
+  bounds.sensitivity() == bounds.high or bounds.sensitivity() == -bounds.low
 }
 
 spec fn allows(range: Range, steps: Int, parse: fn(Str) -> Int?) -> Bool {
