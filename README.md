@@ -23,9 +23,7 @@ fn main() {
     Console.print("{refusal}")  // the query costs 0.500000, but only 0.250000 remains
   }
 
-  for release in survey.ledger {
-    Console.print("{release.statistic} of {release.field} spent {release.cost}")
-  }
+  for entry in survey.ledger { Console.print("{entry}") }
 }
 ```
 
@@ -39,7 +37,8 @@ demo/main.stet is a longer example, with outliers and blank answers. Build it wi
 | `sum(field, cost)` | Releases a sum, with noise of scale sensitivity / cost |
 | `mean(field, cost)` | Releases a noisy sum over a noisy count, each at half the cost |
 | `release(statistic, field, cost)` | Either of those, chosen at run time |
-| `ledger` | Lists each release, with its value, cost and sensitivity |
+| `count(cost)` | Releases the number of records, with noise of scale 1 / cost |
+| `ledger` | Lists each answer in order, as a `:release` or a `:count`. Each has a `cost()` |
 | `total()`, `spent()`, `remaining()` | Show the budget |
 
 A query fails with `:over_budget`, `:cost_too_small` or `:unknown_field`, and loading fails with

@@ -1,4 +1,4 @@
-// Releases noisy sums and means of survey records, within a privacy budget.
+// Releases noisy counts, sums and means of survey records, within a privacy budget.
 //
 //     data Response { age: Int where 0 <= it <= 120 }
 //
@@ -18,7 +18,7 @@ claim never uses tally.unseal except [Tally.noisy_sum, Tally.noisy_count]
 
 // A noisy figure only comes from a query that's charged for it.
 claim never uses Tally.noisy_sum except [Dataset.release]
-claim never uses Tally.noisy_count except [Dataset.release]
+claim never uses Tally.noisy_count except [Dataset.release, Dataset.count]
 
 // An amount of privacy budget, in whole millionths. A smaller cost buys a noisier figure.
 pub type Epsilon = budget.Epsilon
@@ -36,7 +36,9 @@ pub table Statistic | least_cost: Epsilon {
   mean              | 0.000002
 }
 
-// The answer to a query, which is also its entry in the ledger. All of it is safe to publish.
+const least_count_cost: Epsilon = 0.000001
+
+// A plain sum or mean. All of it is safe to publish.
 pub data Release {
   statistic: Statistic,
   field: Text,
@@ -49,6 +51,25 @@ pub data Release {
 
 Release is Shown {
   fn text(self) -> Text { "{@statistic} of {@field}: {@value} (cost {@cost})" }
+}
+
+// The ledger has one of these for each query that was answered.
+pub type Entry = release(Release) | count(Measurement)
+
+pub fn Entry.cost(self) -> Epsilon {
+  match self {
+    :release(release) => release.cost
+    :count(count) => count.cost
+  }
+}
+
+Entry is Shown {
+  fn text(self) -> Text {
+    match self {
+      :release(release) => "{release}"
+      :count(count) => "count: {count.value} (cost {count.cost})"
+    }
+  }
 }
 
 pub type LoadError = negative_budget | not_a_number(index: Int, field: Text)
@@ -82,16 +103,18 @@ QueryError is Shown {
 // records, and it's unique so that the budget can't be copied.
 pub unique type Dataset<R: Record> {
   tallies: Map<Text, Tally>,
+  everyone: Tally,
   budget: Budget,
-  pub readonly ledger: List<Release>,
+  pub readonly ledger: List<Entry>,
 }
   claim 0 <= @budget.spent <= @budget.total and @budget.reserved == 0
-  claim @budget.spent.units == @ledger.sum(release => release.cost.units)
+  claim @budget.spent.units == @ledger.sum(entry => entry.cost().units)
 
   // Nothing raises the budget, changes the totals or rewrites the ledger.
   claim every method {
     @total() == old @total()
       and identical(@tallies, old @tallies)
+      and identical(@everyone, old @everyone)
       and (old @ledger).is_prefix_of(@ledger)
   }
 
@@ -118,7 +141,7 @@ pub fn Dataset.from_raw<R: Record, Row: Record>(rows: [Row], budget: Epsilon) ->
     tallies[field.name] = Tally.new(field.bounds, column(rows, field.name))
   }
 
-  Dataset { tallies, budget: unspent, ledger: [] }
+  Dataset { tallies, everyone: Tally.of_people(rows.size), budget: unspent, ledger: [] }
 }
 
 // Returns a field's value in each row that has one.
@@ -144,7 +167,7 @@ fn column<Row: Record>(rows: [Row], field: Str) -> List<F64> fails LoadError {
 pub fn Dataset.total(self) -> Epsilon { @budget.total }
 
 pub fn Dataset.spent(self) -> Epsilon {
-  claim result.units == @ledger.sum(release => release.cost.units)
+  claim result.units == @ledger.sum(entry => entry.cost().units)
 
   @budget.spent
 }
@@ -160,7 +183,7 @@ pub fn Dataset.sum(edit self, field: Str, cost: Epsilon) -> Release fails QueryE
   claim if succeeds { @spent() == old @spent() + cost } else { identical(self, old self) }
   claim succeeds == (old self).can_answer(:sum, field, cost)
   claim if succeeds {
-    result.answers(:sum, field, cost) and identical(@ledger, old @ledger + [result])
+    result.answers(:sum, field, cost) and identical(@ledger, old @ledger + [Entry.release(result)])
   }
 
   @release(:sum, field, cost)
@@ -171,7 +194,7 @@ pub fn Dataset.mean(edit self, field: Str, cost: Epsilon) -> Release fails Query
   claim if succeeds { @spent() == old @spent() + cost } else { identical(self, old self) }
   claim succeeds == (old self).can_answer(:mean, field, cost)
   claim if succeeds {
-    result.answers(:mean, field, cost) and identical(@ledger, old @ledger + [result])
+    result.answers(:mean, field, cost) and identical(@ledger, old @ledger + [Entry.release(result)])
   }
 
   @release(:mean, field, cost)
@@ -186,7 +209,7 @@ pub fn Dataset.release(edit self, statistic: Statistic, field: Str, cost: Epsilo
     result.answers(statistic, field, cost) and @spent() == old @spent() + cost
   }
 
-  claim if succeeds { identical(@ledger, old @ledger + [result]) }
+  claim if succeeds { identical(@ledger, old @ledger + [Entry.release(result)]) }
 
   // A refusal repeats only the query and the budget.
   claim if cost < statistic.least_cost {
@@ -227,16 +250,50 @@ pub fn Dataset.release(edit self, statistic: Statistic, field: Str, cost: Epsilo
     }
   }
 
-  if cost < statistic.least_cost { fail :cost_too_small(statistic.least_cost) }
-  reservation = @budget.reserve(cost) else fail :over_budget(cost, @budget.remaining())
+  reservation = reserve(edit @budget, cost, statistic.least_cost)
   release = answer(@tallies, statistic, field, reservation) catch error {
     @budget.cancel(take reservation)
     fail error
   }
 
   @budget.commit(take reservation)
-  @ledger.push(release)
+  @ledger.push(:release(release))
   release
+}
+
+// Releases the number of records, with noise whose scale is 1 divided by the cost.
+pub fn Dataset.count(edit self, cost: Epsilon) -> Measurement fails QueryError uses Random {
+  claim if cost.units < 1 {
+    fails :cost_too_small(least) and least.units == 1
+  } else if cost > (old self).remaining() {
+    fails :over_budget(asked, left) and asked == cost and left == (old self).remaining()
+  } else {
+    succeeds
+  }
+
+  claim if fails { identical(self, old self) and noise.laplace never called }
+  claim if succeeds {
+    @spent() == old @spent() + cost and identical(@ledger, old @ledger + [Entry.count(result)])
+  }
+
+  // It shows the one figure that was drawn, which counts everyone and uses the whole cost.
+  claim before Tally.noisy_count(tally, paid) { identical(tally, old @everyone) and paid == cost }
+  claim if succeeds {
+    Tally.noisy_count.calls.size == 1
+      and every Tally.noisy_count(_, _) returned people { result.shows_count(people, cost) }
+  }
+
+  reservation = reserve(edit @budget, cost, least_count_cost)
+  count = measure_count(@everyone, reservation.cost)
+  @budget.commit(take reservation)
+  @ledger.push(:count(count))
+  count
+}
+
+// Sets a query's cost aside, or makes one of the two refusals that come before any other.
+fn reserve(edit funds: Budget, cost: Epsilon, least: Cost) -> Reservation fails QueryError {
+  if cost < least { fail :cost_too_small(least) }
+  funds.reserve(cost) else fail :over_budget(cost, funds.remaining())
 }
 
 // This takes a reservation, so that it can't run until its cost has been set aside.
@@ -306,9 +363,9 @@ spec fn Dataset.is_unspent(self, budget: Epsilon) -> Bool {
 }
 
 // Returns true if there's a tally under each of R's numeric field names and no others, which has
-// that field's bounds and counts each row's value of it once.
+// that field's bounds and counts each row's value of it once, and the head count is of the rows.
 spec fn Dataset.holds<R: Record, Row: Record>(self, rows: [Row]) -> Bool {
-  are_tallies_of(@tallies, fields_of<R, Row>, rows)
+  are_tallies_of(@tallies, fields_of<R, Row>, rows) and @everyone.exact_count() == rows.size
 }
 
 spec fn are_tallies_of<Row: Record>(
@@ -373,6 +430,7 @@ pub proof fn one_row_has_a_limited_effect<R: Record, Row: Record>(
   require at < everyone.size, identical(others, everyone.without(at))
   require present.holds(everyone), absent.holds(others)
 
+  claim present.everyone.exact_count() - absent.everyone.exact_count() == 1
   claim present.tallies.has(field) == absent.tallies.has(field)
   claim if present.tallies.get(field) is some(more) and absent.tallies.get(field) is some(less) {
     more.bounds == less.bounds

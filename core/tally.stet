@@ -21,6 +21,15 @@ pub fn Tally.new(bounds: Bounds, values: [F64]) -> Tally {
   Tally { bounds, sum: Exact(sum), count: Exact(values.size) }
 }
 
+// For a head count, which has no field to sum.
+pub fn Tally.of_people(count: Size) -> Tally {
+  claim result.exact_count() == count
+
+  Tally { bounds: no_field, sum: Exact(i128(0)), count: Exact(count) }
+}
+
+const no_field = Bounds { low: 0, high: 0, grid: :decimal(0) }
+
 // Claims can name the exact figures by these, but code can't call them.
 pub spec fn Tally.exact_sum(self) -> Int { unseal(@sum) }
 pub spec fn Tally.exact_count(self) -> Int { unseal(@count) }

@@ -44,6 +44,12 @@ fn main() {
   }
 
   Console.print("\nLedger")
-  for release in survey.ledger { Console.print("  {release.cost}  {describe(release)}") }
+  for entry in survey.ledger {
+    match entry {
+      :release(release) => Console.print("  {release.cost}  {describe(release)}")
+      :count(count) => Console.print("  {count.cost}  count: {count.value}")
+    }
+  }
+
   Console.print("  {survey.spent()}  spent of {survey.total()}")
 }

@@ -23,7 +23,7 @@ test "any run of queries is charged as a plain running total says" (
       expect survey.release(statistic, field.name, Epsilon.units(millionths)) fails _
     }
 
-    expect survey.ledger.map(release => release.cost.units) == charges
+    expect survey.ledger.map(entry => entry.cost().units) == charges
     expect survey.spent().units == charges.sum()
     expect survey.remaining().units == total - charges.sum()
   }

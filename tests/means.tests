@@ -1,6 +1,6 @@
 import clock { FakeRandom }
 import privacy { Dataset, Epsilon, Measurement, Release }
-import ./survey { Response, lavish, three_people }
+import ./survey { Response, lavish, releases, three_people }
 
 with Random = FakeRandom { seed: 7 }
 
@@ -31,15 +31,15 @@ test "the cost is split in half, and an odd millionth goes to the sum" {
   release = survey.mean("age", 0.500001)
   expect release.sum.cost == 0.250001 and count_in(release).cost == 0.25
   expect release.statistic == :mean and release.cost == 0.500001
-  expect survey.spent() == 0.500001 and survey.ledger == [release]
+  expect survey.spent() == 0.500001 and releases(survey) == [release]
 }
 
 test "the sum and the count each get the noise that half of the cost buys" {
   var survey = three_people(1000)
   for _ in 0..10_000 { _ = survey.mean("age", 0.1) }
 
-  sum_distance = survey.ledger.sum(release => (release.sum.value - 195.0).abs()) / 10_000.0
-  count_distance = survey.ledger.sum(release => (count_in(release).value - 3.0).abs()) / 10_000.0
+  sum_distance = releases(survey).sum(release => (release.sum.value - 195.0).abs()) / 10_000.0
+  count_distance = releases(survey).sum(release => (count_in(release).value - 3.0).abs()) / 10_000.0
   expect 0.96 < sum_distance / (120.0 / 0.05) < 1.04
   expect 0.96 < count_distance / (1.0 / 0.05) < 1.04
 }
@@ -47,8 +47,8 @@ test "the sum and the count each get the noise that half of the cost buys" {
 test "a mean of no records is still answered, and within the bounds" {
   var survey = Dataset<Response>.new(List<Response>(), 1000)
   for _ in 0..1000 { expect -5000.0 <= survey.mean("savings", 1).value <= 1000.0 }
-  expect survey.ledger.any(release => count_in(release).value == 0.0)
-  expect survey.ledger.any(release => count_in(release).value < 0.0)
+  expect releases(survey).any(release => count_in(release).value == 0.0)
+  expect releases(survey).any(release => count_in(release).value < 0.0)
 }
 
 test "however wild the noise, a mean is worked out from the figures that it shows" {
@@ -62,16 +62,17 @@ test "however wild the noise, a mean is worked out from the figures that it show
   }
 
   // The noise took the mean past both bounds, and left a count below 1 with a sum between them.
-  expect survey.ledger.any(release => release.value == low)
-  expect survey.ledger.any(release => release.value == high)
-  expect survey.ledger.any(release => count_in(release).value < 1.0 and low < release.value < high)
+  expect releases(survey).any(release => release.value == low)
+  expect releases(survey).any(release => release.value == high)
+  expect releases(survey)
+    .any(release => count_in(release).value < 1.0 and low < release.value < high)
 }
 
 test "a mean's release names its field, and the sensitivity of each figure" {
   (field, sensitivity) = each(("age", 120.0), ("hours", 80.0), ("savings", 5000.0))
   var survey = three_people(1)
   release = survey.mean(field, 1)
-  expect release.field == field and survey.ledger == [release]
+  expect release.field == field and releases(survey) == [release]
   expect release.sum.sensitivity == sensitivity and count_in(release).sensitivity == 1.0
 }
 

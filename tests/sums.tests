@@ -1,6 +1,6 @@
 import clock { FakeRandom }
 import privacy { Dataset, Epsilon, LoadError, QueryError }
-import ./survey { Response, lavish, three_people }
+import ./survey { Response, lavish, releases, three_people }
 
 with Random = FakeRandom { seed: 7 }
 
@@ -18,7 +18,7 @@ test "a sum's sensitivity and noise come from the field's bounds" {
   for _ in 0..10_000 { expect survey.sum(field, 0.5).sum.sensitivity == sensitivity }
 
   // Laplace noise is as far from zero, on average, as its scale.
-  distance = survey.ledger.sum(release => (release.value - exact).abs()) / 10_000.0
+  distance = releases(survey).sum(release => (release.value - exact).abs()) / 10_000.0
   expect 0.96 < distance / (sensitivity / 0.5) < 1.04
 }
 
@@ -32,7 +32,7 @@ test "the ledger shows what each release spent" {
   ages = survey.sum("age", 0.25)
   hours = survey.sum("hours", 0.000001)
 
-  expect survey.ledger == [ages, hours]
+  expect releases(survey) == [ages, hours]
   expect ages.field == "age" and ages.cost == 0.25 and hours.cost == 0.000001
   expect survey.total() == 1 and survey.spent() == 0.250001 and survey.remaining() == 0.749999
 }

@@ -1,6 +1,6 @@
 // The records that the other tests share.
 
-import privacy { Dataset, Epsilon }
+import privacy { Dataset, Epsilon, Release }
 
 pub type Usd = Decimal(2)
 
@@ -24,4 +24,12 @@ pub fn three_people(budget: Epsilon) -> Dataset<Response> {
   ]
 
   Dataset<Response>.new(responses, budget)
+}
+
+// Returns the ledger of a survey that has only released plain sums and means.
+pub fn releases(survey: Dataset<Response>) -> List<Release> {
+  survey.ledger.map(entry => {
+    :release(release) = entry else panic("it's a plain sum or mean")
+    release
+  })
 }
