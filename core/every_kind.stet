@@ -22,10 +22,13 @@ data EveryKind {
   distinct: Points,
   optional: i16?,
   text: Text,
+  bool: Bool,
+  choice: Side?,
 }
 
 type Hundredths = Decimal(2)
 type Points = distinct Int
+type Side = left | middle | right
 
 spec fn is_read_as(row: EveryKind, name: Str, value: F64?) -> Bool {
   identical(Record.number(row, name), value)
@@ -49,6 +52,8 @@ pub proof fn each_kind_of_field_is_read(row: EveryKind) {
   claim is_read_as(row, "refined", F64(row.refined))
   claim is_read_as(row, "distinct", F64(Int(row.distinct)))
   claim is_read_as(row, "optional", row.optional.map(value => F64(value)))
+  claim is_read_as(row, "bool", if row.bool { 1.0 } else { 0.0 })
+  claim is_read_as(row, "choice", row.choice.map(side => F64(Int(side))))
   claim is_read_as(row, "text", none) and is_read_as(row, "missing", none)
 }
 

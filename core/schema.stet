@@ -1,17 +1,28 @@
-// Reads a record type's numeric fields and their declared bounds.
+// Reads a record type's numeric fields and their declared bounds, and the fields that can group.
 
 part every_kind
 
 import type_parts { Refused }
 import ./bounds { Bounds }
 import ./ranges { ranges_on }
-import ./value { Value, is_numeric }
+import ./value { Form, Value, is_numeric }
 
 pub data Field { name: Text, bounds: Bounds }
+
+// A field that records may be grouped by.
+pub data Key { kind: Kind, has_blanks: Bool }
+
+pub type Kind =
+  | number(bounds: Bounds, is_f32: Bool)
+  | choice(cases: List<Text>)
+  | not_in_rows  // A choice that the raw rows lack, or hold as another type.
 
 pub trait Record reads {
   // Lists the numeric fields, and refuses the type if one of them isn't bounded.
   fields() -> List<Field> fails Refused
+
+  // Describes every field that isn't skipped, by its name.
+  forms() -> Map<Text, Form>
 
   // Refuses the type unless it has a numeric field with this name. That needn't be bounded.
   check_has_number(name: Str) fails Refused
@@ -42,6 +53,12 @@ every record of Value is Record {
       if declared is some(bounds) { found.push(Field { name: part.name, bounds }) }
     }
 
+    found
+  }
+
+  fn forms() -> Map<Text, Form> {
+    var found = Map<Text, Form>()
+    for part<F> in Self { found[part.name] = F.form() }
     found
   }
 
@@ -79,4 +96,26 @@ fn shared_fields<R: Record, Row: Record>() -> List<Field> fails Refused {
   fields = R.fields()
   for field in fields { Row.check_has_number(field.name) }
   fields
+}
+
+// R's numeric fields and choices, by name, as they're read from a Row.
+pub const keys_of<R: Record, Row: Record>: Map<Text, Key> =
+  shared_keys(fields_of<R, Row>, R.forms(), Row.forms())
+
+fn shared_keys(fields: [Field], declared: Map<Text, Form>, raw: Map<Text, Form>) -> Map<Text, Key> {
+  var keys = Map<Text, Key>()
+  for name, form in declared {
+    raw_form = raw.get(name) else Form {}
+    kind: Kind = if fields.first_where(field => field.name == name) is some(field) {
+      :number(field.bounds, form.is_f32 or raw_form.is_f32)
+    } else if form.choice is some(choice) {
+      if raw_form.choice == choice { :choice(choice.cases) } else { :not_in_rows }
+    } else {
+      continue
+    }
+
+    keys[name] = Key { kind, has_blanks: raw_form.is_optional }
+  }
+
+  keys
 }

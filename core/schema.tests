@@ -225,3 +225,87 @@ test "the sensitivity is only raised for a constant that may allow more than its
   expect sensitivities == [99.9, 99.9, 99_999_999.0, 1.0, 99.89, F64(F32(99.9))]
   expect described<Precise>().last() == "named 0..99.9"
 }
+
+// Describes each field that can group, with a ? if it has blanks.
+fn keys<R: Record, Row: Record>() -> List<Text> {
+  keys_of<R, Row>.map((name, key) => {
+    kind = match key.kind {
+      :number(_, is_f32) => if is_f32 { "F32" } else { "number" }
+      :choice(cases) => cases.join("|")
+      :not_in_rows => "not in rows"
+    }
+
+    "{name} {kind}{if key.has_blanks { "?" } else { "" }}"
+  })
+}
+
+table Plan | seats: Int {
+  team     | 10
+  free     | 1
+}
+
+type Job = unemployed | employed(hours: Int)
+type Tree = leaf | branch(List<Tree>, Map<Text, Job>)
+
+data Choices {
+  name: Text,
+  smokes: Bool,
+  region: Region?,
+  plan: Plan,
+  age: Age?,
+  job: Job,
+  tree: Tree,
+  visited: List<Region>,
+  shift: Duration,
+}
+
+test "numbers, Bools and choices whose cases hold nothing can group" {
+  expect keys<Choices, Choices>()
+    == ["smokes false|true", "region north|south?", "plan team|free", "age number?"]
+}
+
+type Tagged { region: Region, is_test: Bool, id: Int }
+
+Tagged is Record {
+  may read
+  skip is_test, id
+}
+
+data Untagged { region: Region, is_test: Bool }
+
+test "a skipped field can't group, whichever type skips it" {
+  expect keys<Tagged, Tagged>() == ["region north|south"]
+  expect keys<Tagged, Untagged>() == ["region north|south"]
+  expect keys<Untagged, Tagged>() == ["region north|south", "is_test not in rows"]
+}
+
+fn key_of<Declared: Value + Owned, Raw: Value + Owned>() -> Text {
+  keys<One<Declared>, One<Raw>>()[1]
+}
+
+type Northern = Region where it == :north
+type Home = distinct Region
+type Pole = north | south
+
+test "a choice is only read from a raw field of its own type" {
+  expect key_of<Home, Home>() == "x north|south"
+  expect key_of<Northern, Region>() == "x north|south"
+
+  expect key_of<Region, Pole>() == "x not in rows"
+  expect key_of<Region, Home>() == "x not in rows"
+  expect key_of<Region, Text>() == "x not in rows"
+  expect key_of<Bool, Int>() == "x not in rows"
+  expect keys<One<Region>, RawAge>() == ["age number?", "x not in rows"]
+}
+
+test "the raw rows' type says whether there are blanks" {
+  expect key_of<Bool, Bool?>() == "x false|true?"
+  expect key_of<Bool?, Bool>() == "x false|true"
+  expect key_of<Age, F64?>() == "x number?"
+  expect key_of<Age?, F32>() == "x F32"
+}
+
+test "a raw choice isn't a number" {
+  expect shared_fields<One<Age>, One<Bool>>() fails Refused { .. }
+  expect shared_fields<One<Age>, One<Region>>() fails Refused { .. }
+}

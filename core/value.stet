@@ -1,14 +1,24 @@
-// Says, for each type that a field can have, whether it's numeric and what its bounds are.
+// Says, for each type that a field can have, whether it's numeric or a choice, and what its
+// bounds or cases are.
 
 import type_parts { Optional }
 import ./bounds { Bounds }
 import ./ranges { End, Problem, Range, decimal_bounds, exact_bounds, float_bounds, ranges_on }
 
+// A Bool, or a variant whose cases hold nothing. The cases are in declared order.
+pub data Choice { type_name: Text, cases: List<Text> }
+
+// What a grouping needs to know about a type, apart from its bounds.
+pub data Form { choice: Choice? = none, is_optional: Bool = false, is_f32: Bool = false }
+
 pub trait Value reads {
   // Returns none if the type isn't numeric. `outer` has the ranges that were declared around it.
   bounds(outer: [Range]) -> Bounds? fails Problem
 
-  // Returns none if there's no number, as for a text or a question that wasn't answered.
+  form() -> Form { Form {} }
+
+  // Returns none if there's no number, as for a text or a question that wasn't answered. A choice's
+  // number is the position of its case.
   number(self) -> F64?
 }
 
@@ -94,11 +104,25 @@ F32 is Value {
     float_bounds(outer, words => F64(try words.to_f32()))
   }
 
+  fn form() -> Form { Form { is_f32: true } }
   fn number(self) -> F64? { F64(self) }
+}
+
+Bool is Value {
+  fn bounds(_outer: [Range]) -> Bounds? fails Problem { none }
+
+  fn form() -> Form {
+    Form { choice: Choice { type_name: "Bool", cases: ["false", "true"] } }
+  }
+
+  fn number(self) -> F64? {
+    if self { 1.0 } else { 0.0 }
+  }
 }
 
 Optional<T: Value> is Value {
   fn bounds(outer: [Range]) -> Bounds? fails Problem { T.bounds(outer) }
+  fn form() -> Form { Form { ..T.form(), is_optional: true } }
   fn number(self) -> F64? { (try self).number() }
 }
 
@@ -109,9 +133,40 @@ every wrapper of Value is Value {
     none
   }
 
+  // A `where` only limits a choice, but any other wrapper makes another type of it.
+  fn form() -> Form {
+    var inner = Form {}
+    for _<Inner> in Self { inner = Inner.form() }
+    if Self.facts.rules.is_empty() and edit inner.choice is some(choice) {
+      choice.type_name = Self.facts.full_name
+    }
+
+    inner
+  }
+
   fn number(self) -> F64? {
     for part in Self { return self[part].number() }
     none
+  }
+}
+
+every variant of Value is Value {
+  fn bounds(_outer: [Range]) -> Bounds? fails Problem { none }
+
+  fn form() -> Form {
+    var cases = List<Text>()
+    for case in Self {
+      if case.size > 0 { return Form {} }
+      cases.push(case.name)
+    }
+
+    Form { choice: Choice { type_name: Self.facts.full_name, cases } }
+  }
+
+  fn number(self) -> F64? {
+    match self {
+      for case(_) => F64(case.index)
+    }
   }
 }
 
