@@ -41,6 +41,21 @@ pub fn Bounds.clamp(self, number: F64) -> Int {
   @grid.to_steps(number).to_int_clamped(@low, @high)
 }
 
+// Returns the number that a value is compared with cuts as, which is what it adds to a sum.
+pub fn Bounds.as_banded(self, number: F64) -> F64 {
+  summed = @grid.to_number(F64(@clamp(number)))
+  match @grid {
+    :decimal(_) => summed
+
+    // The binary step that's nearest to 0.1 may be just under it, and so under a cut at 0.1. A
+    // float therefore keeps what rounding took off, though not what clamping did.
+    :binary(_) => {
+      past_bounds = @grid.to_number(F64(@high) + 1.0)
+      max(summed, min(number, past_bounds.nextafter(-F64.infinity())))
+    }
+  }
+}
+
 // Returns the most steps by which adding or removing one record can change a sum.
 pub fn Bounds.sensitivity(self) -> Int {
   claim every value in @low..=@high { -result <= value <= result }

@@ -77,6 +77,24 @@ fn axis_for(keys: Map<Text, Key>, grouping: Grouping) -> Axis fails GroupingErro
   Axis { field, key, cuts, groups }
 }
 
+// Returns the position of a value's group, or none if the field's type has no such value.
+fn Axis.place(self, value: F64?) -> Int? {
+  number = value else return if @key.has_blanks { @groups.size - 1 } else { none }
+  match @key.kind {
+    :not_in_rows => none
+    :choice(cases) => number.to_int(0, cases.size - 1)
+    :number(bounds, is_f32) => {
+      banded = bounds.as_banded(number)
+      @cuts.partition_point(cut => reaches(banded, cut, is_f32))
+    }
+  }
+}
+
+// An F32 that's written as 24.9 is a little less than a cut that's written the same way.
+fn reaches(number: F64, cut: F64, is_f32: Bool) -> Bool {
+  number >= cut or is_f32 and number >= F64(F32(cut))
+}
+
 pub data Layout { first: Axis, second: Axis? }
 
 pub fn Layout.new(keys: Map<Text, Key>, by: [Grouping]) -> Layout fails GroupingError {
@@ -102,4 +120,11 @@ pub fn Layout.groups_of(self, cell: Int) -> List<Group> {
 
   second = @second else return [@first.groups[cell]]
   [@first.groups[cell / second.groups.size], second.groups[cell % second.groups.size]]
+}
+
+// Returns the cell for someone with these values of the grouping fields.
+pub fn Layout.cell_of(self, first_value: F64?, second_value: F64?) -> Int? {
+  row = try @first.place(first_value)
+  second = @second else return row
+  row * second.groups.size + try second.place(second_value)
 }

@@ -1,4 +1,5 @@
 import ./schema { keys_of }
+import ./value { Value }
 
 type Region = north | south | blank
 
@@ -78,4 +79,57 @@ test "a choice that the raw rows don't have is refused" {
   expect Layout.new(keys_of<Person, Typed>, [by("region")]) fails :not_in_rows("region")
   expect "{GroupingError.not_in_rows("region")}"
     == "the raw rows have no field named region with the record's type"
+}
+
+test "a pair of values goes to the cell that names its groups" {
+  (region, region_label) = each((some(0.0), "north"), (some(2.0), "blank"), (none, "(blank)"))
+  (age, age_label) = each((17.0, "under 18"), (18.0, "18 to under 65"), (65.0, "65 and over"))
+  groupings = [by("region"), by("age", [18.0, 65.0])]
+  cell = layout_of(groupings).cell_of(region, age) else panic("it has a cell")
+  expect labels(groupings)[cell] == "{region_label}, {age_label}"
+}
+
+data One<T> { x: T }
+
+// Returns the position of a raw value's band.
+fn band<Declared: Value + Owned, Raw: Value + Owned>(value: Raw, cuts: [F64]) -> Int? {
+  Layout.new(keys_of<One<Declared>, One<Raw>>, [by("x", cuts)]).cell_of(value.number(), none)
+}
+
+type Age = Int where 0 <= it <= 120
+type Hours = F64 where 0 <= it <= 80
+type Usd = Decimal(2)
+type Price = Usd where -1000 <= it <= 1000
+
+test "a value is banded after it's clamped and rounded" {
+  expect band<Age, F64>(each(1984.0, F64.infinity()), [120.0, 121.0]) == 1
+  expect band<Age, F64>(-5.0, [-1.0, 0.0, 1.0]) == 2
+  expect band<Age, F64>(17.6, [18.0]) == 1 and band<Age, F64>(17.4, [17.4]) == 0
+  expect band<Hours, F64>(each(400.0, F64.infinity()), [80.0, 80.0.nextafter(81.0)]) == 1
+  expect band<Hours, F64>(-400.0, [-1.0, 0.0, 1e-300]) == 2
+}
+
+test "a cut between two steps isn't rounded" {
+  expect band<Age, Int>(17, [17.0, 17.1, 17.9]) == 1
+  expect band<Price, Usd>(19.99, [19.989, 19.99, 19.991]) == 2
+  expect band<Hours, F64>(20.0, [20.0, 20.0.nextafter(21.0)]) == 1
+}
+
+type Hundredths = Int where -8000 <= it <= 2490
+
+// The upper bound is the nearer to zero, so it isn't a whole number of steps.
+type Chill = F64 where -80 <= it <= 24.9
+type SingleChill = F32 where -80 <= it <= 24.9
+
+test "a value that equals a cut belongs above it, in any type" (hundredths: Hundredths) {
+  cut = F64.from_decimal(hundredths, -2)
+  cuts = [cut - 0.001, cut, cut + 0.001]
+  expect band<Price, Usd>(Usd.units(hundredths), cuts) == 2
+  expect band<Chill, F64>(cut, cuts) == 2 and band<Chill, F32>(F32(cut), cuts) == 2
+  expect band<SingleChill, F64>(cut, cuts) == 2 and band<SingleChill, F32>(F32(cut), cuts) == 2
+}
+
+test "a float that's clamped to a bound is above a cut at that bound" {
+  expect band<Chill, F64>(each(24.9, 400.0), [24.9, 24.900001]) == 1
+  expect band<SingleChill, F64>(each(24.9, 400.0), [24.9, 24.90001]) == 1
 }
