@@ -1,4 +1,5 @@
-// Releases noisy counts, sums and means of survey records, within a privacy budget.
+// Releases noisy counts, sums and means of survey records, and tables of them, within a privacy
+// budget.
 //
 //     data Response { age: Int where 0 <= it <= 120 }
 //
@@ -7,18 +8,22 @@
 
 pub module
 
+part tables
+
 import ./core/bounds { Bounds }
 import ./core/budget { Budget, Cost, Reservation }
+import ./core/columns { Columns }
+import ./core/grouping { Layout }
 import ./core/noise
-import ./core/schema { Field, fields_of }
+import ./core/schema { Field, Key, fields_of, keys_of }
 import ./core/tally { Tally }
 
 // Nothing that an importer can call reads an exact figure, except to add noise to it.
 claim never uses tally.unseal except [Tally.noisy_sum, Tally.noisy_count]
 
 // A noisy figure only comes from a query that's charged for it.
-claim never uses Tally.noisy_sum except [Dataset.release]
-claim never uses Tally.noisy_count except [Dataset.release, Dataset.count]
+claim never uses Tally.noisy_sum except [Dataset.release, Dataset.tabulate]
+claim never uses Tally.noisy_count except [Dataset.release, Dataset.count, Dataset.tabulate]
 
 // An amount of privacy budget, in whole millionths. A smaller cost buys a noisier figure.
 pub type Epsilon = budget.Epsilon
@@ -54,12 +59,13 @@ Release is Shown {
 }
 
 // The ledger has one of these for each query that was answered.
-pub type Entry = release(Release) | count(Measurement)
+pub type Entry = release(Release) | count(Measurement) | table(Table)
 
 pub fn Entry.cost(self) -> Epsilon {
   match self {
     :release(release) => release.cost
     :count(count) => count.cost
+    :table(cells) => cells.cost
   }
 }
 
@@ -68,6 +74,7 @@ Entry is Shown {
     match self {
       :release(release) => "{release}"
       :count(count) => "count: {count.value} (cost {count.cost})"
+      :table(cells) => "{cells}"
     }
   }
 }
@@ -99,11 +106,13 @@ QueryError is Shown {
   }
 }
 
-// The sealed totals of some records of type R, and the budget for releasing them. It keeps no
-// records, and it's unique so that the budget can't be copied.
+// The sealed totals and values of some records of type R, and the budget for releasing them. It's
+// unique so that the budget can't be copied.
 pub unique type Dataset<R: Record> {
   tallies: Map<Text, Tally>,
   everyone: Tally,
+  keys: Map<Text, Key>,
+  columns: Columns,
   budget: Budget,
   pub readonly ledger: List<Entry>,
 }
@@ -115,6 +124,8 @@ pub unique type Dataset<R: Record> {
     @total() == old @total()
       and identical(@tallies, old @tallies)
       and identical(@everyone, old @everyone)
+      and identical(@keys, old @keys)
+      and identical(@columns, old @columns)
       and (old @ledger).is_prefix_of(@ledger)
   }
 
@@ -134,34 +145,42 @@ pub fn Dataset.from_raw<R: Record, Row: Record>(rows: [Row], budget: Epsilon) ->
   claim if succeeds { result.holds(rows) and result.is_unspent(budget) }
 
   unspent = Budget.new(budget) else fail :negative_budget
-  var tallies = Map<Text, Tally>()
+  var tallies = Map<Text, Tally>(), by_field = Map<Text, List<F64?>>()
   for done, field in fields_of<R, Row> {
     invariant are_tallies_of(tallies, fields_of<R, Row>[..done], rows)
 
-    tallies[field.name] = Tally.new(field.bounds, column(rows, field.name))
-  }
-
-  Dataset { tallies, everyone: Tally.of_people(rows.size), budget: unspent, ledger: [] }
-}
-
-// Returns a field's value in each row that has one.
-fn column<Row: Record>(rows: [Row], field: Str) -> List<F64> fails LoadError {
-  claim fails == has_nan(rows, field)
-  claim if succeeds { identical(result, rows.filter_map(row => row.number(field))) }
-
-  var values = List<F64>()
-
-  // Looking the name up in each row would take time in the square of the number of fields.
-  position = Row.position_of(field) else return values
-  for index, row in rows {
-    value = row.number_at(position) else continue
+    values = column(rows, field.name)
 
     // A NaN has no nearer bound, so clamping it would be a guess.
-    if value.is_nan() { fail :not_a_number(index, field) }
-    values.push(value)
+    if values.find_where(value => value?.is_nan() else false) is some(index) {
+      fail :not_a_number(index, field.name)
+    }
+
+    tallies[field.name] = Tally.new(field.bounds, values.filter_map(value => value))
+    by_field[field.name] = values
   }
 
-  values
+  for name, key in keys_of<R, Row> {
+    if key.kind is :choice(_) { by_field[name] = column(rows, name) }
+  }
+
+  Dataset {
+    tallies,
+    everyone: Tally.of_people(rows.size),
+    keys: keys_of<R, Row>,
+    columns: Columns.new(by_field),
+    budget: unspent,
+    ledger: [],
+  }
+}
+
+// Returns a field's value in each row.
+fn column<Row: Record>(rows: [Row], field: Str) -> List<F64?> {
+  claim identical(result, rows.map(row => row.number(field)))
+
+  // Looking the name up in each row would take time in the square of the number of fields.
+  position = Row.position_of(field)
+  rows.map(row => row.number_at(try position))
 }
 
 pub fn Dataset.total(self) -> Epsilon { @budget.total }
@@ -306,7 +325,10 @@ fn answer(
   proved require reservation.cost >= statistic.least_cost
 
   tally = tallies.get(field) else fail :unknown_field(field)
-  cost = reservation.cost
+  measure(tally, statistic, field, reservation.cost)
+}
+
+fn measure(tally: Tally, statistic: Statistic, field: Str, cost: Cost) -> Release {
   match statistic {
     :sum => {
       sum = measure_sum(tally, cost)

@@ -48,6 +48,7 @@ fn main() {
     match entry {
       :release(release) => Console.print("  {release.cost}  {describe(release)}")
       :count(count) => Console.print("  {count.cost}  count: {count.value}")
+      :table(cells) => Console.print("  {cells.cost}  table: {cells.query}")
     }
   }
 

@@ -51,6 +51,9 @@ expect_refusal 'holds a sealed value' "$person" "$load
 expect_refusal "uses a field that isn't" "$person" "$load
   Console.print(\"{survey.tallies.size}\")"
 
+expect_refusal "uses a field that isn't" "$person" "$load
+  _ = survey.columns"
+
 expect_refusal "so it isn't public" "import health/privacy/core/tally { Tally }
 $person" "$load"
 

@@ -1,0 +1,187 @@
+// The cases that the owner gave for counts and tables.
+
+import clock { FakeRandom }
+import privacy { Dataset, Epsilon, Grouping, GroupingError, Measurement, Query, Table }
+
+with Random = FakeRandom { seed: 7 }
+
+type Region = north | south | east
+type Hours = Int where 0 <= it <= 80
+
+data Person {
+  region: Region,
+  smoker: Bool?,
+  age: Int where 0 <= it <= 120,
+  hours: Hours?,
+  name: Text,
+}
+
+data Row<R> { region: R, smoker: Bool?, age: Int, hours: Int?, name: Text = "" }
+
+fn rows<R: Copy + Owned>(north: R, south: R) -> List<Row<R>> {
+  [
+    Row { region: north, smoker: true, age: 17, hours: 10 },
+    Row { region: north, smoker: false, age: 18, hours: 40 },
+    Row { region: north, smoker: none, age: 64, hours: none },
+    Row { region: south, smoker: true, age: 65, hours: 400 },
+    Row { region: south, smoker: false, age: 1984, hours: 20 },
+  ]
+}
+
+// At this cost, the noise is zero.
+const million: Epsilon = 1_000_000
+
+fn five_people(budget: Epsilon = 10_000_000) -> Dataset<Person> {
+  Dataset<Person>.from_raw(rows(Region.north, Region.south), budget)
+}
+
+fn nobody(budget: Epsilon = 10_000_000) -> Dataset<Person> {
+  Dataset<Person>.from_raw(List<Row<Region>>(), budget)
+}
+
+fn by(field: Str, cuts: [F64] = []) -> Grouping { Grouping { field, cuts } }
+
+fn values(answer: Table) -> List<F64> { answer.cells.map(cell => cell.value) }
+
+test "a count and two tables of counts are charged once each" {
+  var survey = five_people()
+  count = survey.count(million)
+  by_region = survey.tabulate(:count, [by("region")], million)
+  by_both = survey.tabulate(:count, [by("region"), by("smoker")], million)
+
+  expect count.value == 5.0 and values(by_region) == [3.0, 2.0, 0.0]
+  expect values(by_both) == [1.0, 1.0, 1.0, 1.0, 1.0, 0.0, 0.0, 0.0, 0.0]
+  expect by_both.cells[0].groups == [:choice("north"), :choice("false")]
+  expect by_both.cells[5].groups == [:choice("south"), :blank]
+  expect by_both.cells[0].count == Measurement { value: 1.0, sensitivity: 1.0, cost: million }
+  expect by_both.cells[0].sum is none
+
+  expect survey.spent() == 3_000_000
+  expect survey.ledger == [:count(count), :table(by_region), :table(by_both)]
+}
+
+test "each cell of a sum has the whole cost" {
+  var survey = five_people()
+  sums = survey.tabulate(:sum("hours"), [by("region")], million)
+  expect values(sums) == [50.0, 100.0, 0.0]
+  expect sums.query == :sum("hours") and sums.groupings == [by("region")] and sums.cost == million
+  for cell in sums.cells {
+    expect cell.sum == Measurement { value: cell.value, sensitivity: 80.0, cost: million }
+    expect cell.cost == million and cell.count is none
+  }
+}
+
+test "each cell of a mean splits the whole cost, and leaves out blanks" {
+  var survey = five_people()
+  means = survey.tabulate(:mean("hours"), [by("region")], million)
+  expect values(means) == [25.0, 50.0, 0.0]
+  expect means.cells.filter_map(cell => cell.count?.value) == [2.0, 2.0, 0.0]
+  expect means.cells.all(cell => cell.sum?.cost == 500_000 and cell.count?.cost == 500_000)
+}
+
+test "numbers are grouped in bands" {
+  var survey = five_people()
+  expect values(survey.tabulate(:count, [by("age", [18.0, 65.0])], million)) == [1.0, 2.0, 2.0]
+  expect values(survey.tabulate(:count, [by("age", [121.0])], million)) == [5.0, 0.0]
+  expect values(survey.tabulate(:count, [by("hours", [40.0])], million)) == [2.0, 2.0, 1.0]
+  expect values(survey.tabulate(:mean("age"), [by("age", [65.0]), by("region")], million))
+    == [33.0, 0.0, 0.0, 0.0, 92.5, 0.0]
+}
+
+data Double { x: F64 where 0 <= it <= 80 }
+data Single { x: F32 where 0 <= it <= 80 }
+
+test "a float that equals a cut belongs above it" {
+  numbers = [0.1, 24.9, 24.9, 30.1].list()
+  bands = [by("x", [0.1, 24.9, 30.1])]
+  var doubles = Dataset<Double>.new(numbers.map(x => Double { x }), million)
+  var singles = Dataset<Single>.new(numbers.map(x => Single { x: F32(x) }), million)
+  expect values(doubles.tabulate(:count, bands, million)) == [0.0, 1.0, 2.0, 1.0]
+  expect values(singles.tabulate(:count, bands, million)) == [0.0, 1.0, 2.0, 1.0]
+}
+
+test "a table shares the budget with plain queries" {
+  var survey = five_people(1)
+  (hours, groupings) = (Query.mean("hours"), [by("region"), by("smoker")])
+  first = survey.tabulate(hours, groupings, 0.6)
+  expect survey.remaining() == 0.4
+  expect survey.tabulate(hours, groupings, 0.6) fails :over_budget(0.6, 0.4)
+  expect survey.tabulate(hours, groupings, 0.000001) fails :cost_too_small(0.000002)
+
+  second = survey.tabulate(hours, groupings, 0.000003)
+  expect second.cells.all(cell => cell.sum?.cost == 0.000002 and cell.count?.cost == 0.000001)
+
+  sum = survey.sum("hours", 0.399997)
+  expect survey.remaining() == 0
+  expect survey.ledger == [:table(first), :table(second), :release(sum)]
+}
+
+test "a bad grouping spends nothing, and is refused in the same way with no rows" {
+  var survey = if each(true, false) { five_people() } else { nobody() }
+  expect survey.tabulate(:count, [by("name")], 1) fails :cannot_group("name")
+  expect survey.tabulate(:count, [by("height")], 1) fails :cannot_group("height")
+  expect survey.tabulate(:count, [by("age")], 1) fails :no_cuts("age")
+  expect survey.tabulate(:count, [by("age", [65.0, 18.0])], 1) fails :cuts_not_rising("age")
+  expect survey.tabulate(:count, [by("age", [18.0, 18.0])], 1) fails :cuts_not_rising("age")
+  expect survey.tabulate(:count, [by("age", [F64.nan()])], 1) fails :cut_not_finite("age")
+  expect survey.tabulate(:count, [by("region", [1.0])], 1) fails :cuts_on_a_choice("region")
+  expect survey.tabulate(:count, [by("region"), by("region")], 1) fails :repeated("region")
+  expect survey.tabulate(
+    :count,
+    [by("region"), by("smoker"), by("age", [18.0])],
+    1,
+  ) fails :not_one_or_two(3)
+
+  expect survey.spent() == 0 and survey.remaining() == 10_000_000 and survey.ledger.is_empty()
+  expect Random.below never called
+}
+
+test "the cost, the budget and the summed field are refused before a grouping" {
+  var survey = five_people(0)
+  expect survey.tabulate(:count, [by("name")], 0) fails :cost_too_small(0.000001)
+  expect survey.tabulate(:mean("height"), [by("name")], 0.000001) fails :cost_too_small(0.000002)
+  expect survey.tabulate(:sum("height"), [by("name")], 1) fails :over_budget(1, 0)
+
+  survey = five_people(1)
+  field = each("height", "region", "smoker")
+  expect survey.tabulate(:sum(field), [by("name")], 1) fails :unknown_field(field)
+  expect survey.remaining() == 1
+}
+
+test "raw rows that hold a choice as text still load" {
+  var survey = Dataset<Person>.from_raw(rows(Text("north"), Text("south")), 10_000_000)
+  expect survey.sum("hours", million).value == 150.0
+  expect values(survey.tabulate(:count, [by("smoker")], million)) == [2.0, 2.0, 1.0]
+  expect survey.tabulate(:count, [by("region")], million) fails :not_in_rows("region")
+}
+
+test "a raw field that can't be read as its choice isn't read at all" {
+  expect Dataset<Person>.from_raw(rows(F64.nan(), 1.0), 1) succeeds
+}
+
+test "each empty cell gets noise of its own" {
+  var survey = nobody()
+  counts = List.filled_by(20_000, _ => values(survey.tabulate(:count, [by("region")], 1)))
+  expect counts.all(cells => cells.size == 3)
+  for region in 0..3 {
+    expect 0.82 < counts.sum(cells => cells[region].abs()) / 20_000.0 < 0.88
+  }
+
+  expect 0.265 < F64(counts.count(cells => cells[0] == cells[1])) / 20_000.0 < 0.295
+}
+
+test "a table prints a line for each cell" {
+  var survey = five_people()
+  expect "{survey.tabulate(:mean("age"), [by("age", [65.0]), by("smoker")], million)}" == """
+    mean of age for age under 65, smoker false: 18
+    mean of age for age under 65, smoker true: 17
+    mean of age for age under 65, smoker (blank): 64
+    mean of age for age 65 and over, smoker false: 120
+    mean of age for age 65 and over, smoker true: 65
+    mean of age for age 65 and over, smoker (blank): 0
+    """
+
+  _ = survey.tabulate(:count, [by("region")], million)
+  expect "{survey.ledger[1]}"
+    == "count for region north: 3\ncount for region south: 2\ncount for region east: 0"
+}
