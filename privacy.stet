@@ -156,7 +156,9 @@ pub fn Dataset.from_raw<R: Record, Row: Record>(rows: [Row], budget: Epsilon) ->
       fail :not_a_number(index, field.name)
     }
 
-    tallies[field.name] = Tally.new(field.bounds, values.filter_map(value => value))
+    answers = values.filter_map(value => value)
+    prove identical(answers, rows.filter_map(row => row.number(field.name)))
+    tallies[field.name] = Tally.new(field.bounds, answers)
     by_field[field.name] = values
   }
 

@@ -54,6 +54,9 @@ GroupingError is Shown {
 pub data Axis { field: Text, key: Key, cuts: List<F64>, groups: List<Group> }
 
 fn axis_for(keys: Map<Text, Key>, grouping: Grouping) -> Axis fails GroupingError {
+  claim succeeds == is_valid(grouping, keys)
+  claim if succeeds { result.is_for(grouping, keys) }
+
   Grouping { field, cuts } = grouping
   key = keys.get(field) else fail :cannot_group(field)
   var groups: List<Group> = match key.kind {
@@ -79,6 +82,10 @@ fn axis_for(keys: Map<Text, Key>, grouping: Grouping) -> Axis fails GroupingErro
 
 // Returns the position of a value's group, or none if the field's type has no such value.
 fn Axis.place(self, value: F64?) -> Int? {
+  claim if @has_its_groups() and result is some(at) {
+    0 <= at < @groups.size and @admits(@groups[at], value)
+  }
+
   number = value else return if @key.has_blanks { @groups.size - 1 } else { none }
   match @key.kind {
     :not_in_rows => none
@@ -98,6 +105,9 @@ fn reaches(number: F64, cut: F64, is_f32: Bool) -> Bool {
 pub data Layout { first: Axis, second: Axis? }
 
 pub fn Layout.new(keys: Map<Text, Key>, by: [Grouping]) -> Layout fails GroupingError {
+  claim succeeds == are_valid(by, keys)
+  claim if succeeds { result.is_for(by, keys) }
+
   match by {
     [only] => Layout { first: axis_for(keys, only), second: none }
     [first, second] => {
@@ -117,6 +127,7 @@ pub fn Layout.cell_count(self) -> Int { @first.groups.size * @width() }
 // Returns a cell's group in each grouping. The first changes slowest.
 pub fn Layout.groups_of(self, cell: Int) -> List<Group> {
   require 0 <= cell < @cell_count()
+  claim @is_cell(cell, result)
 
   second = @second else return [@first.groups[cell]]
   [@first.groups[cell / second.groups.size], second.groups[cell % second.groups.size]]
@@ -124,7 +135,115 @@ pub fn Layout.groups_of(self, cell: Int) -> List<Group> {
 
 // Returns the cell for someone with these values of the grouping fields.
 pub fn Layout.cell_of(self, first_value: F64?, second_value: F64?) -> Int? {
+  claim result == @cell_for(first_value, second_value)
+
   row = try @first.place(first_value)
   second = @second else return row
   row * second.groups.size + try second.place(second_value)
+}
+
+// The rest of this file is only for claims.
+
+pub spec fn are_valid(by: [Grouping], keys: Map<Text, Key>) -> Bool {
+  (by.size == 1 or by.size == 2 and by[0].field != by[1].field)
+    and every grouping in by { is_valid(grouping, keys) }
+}
+
+spec fn is_valid(grouping: Grouping, keys: Map<Text, Key>) -> Bool {
+  cuts = grouping.cuts
+  keys.get(grouping.field) is some(key) and match key.kind {
+    :not_in_rows => false
+    :choice(_) => cuts.size == 0
+    :number(_, _) => cuts.size > 0
+      and (every cut in cuts { cut.is_finite() })
+      and every at in 1..cuts.size { cuts[at - 1] < cuts[at] }
+  }
+}
+
+// Returns true if the layout has just these groupings' groups, in their order.
+pub spec fn Layout.is_for(self, by: [Grouping], keys: Map<Text, Key>) -> Bool {
+  match @second {
+    none => by.size == 1 and @first.is_for(by[0], keys)
+    some(second) => by.size == 2 and @first.is_for(by[0], keys) and second.is_for(by[1], keys)
+  }
+}
+
+spec fn Axis.is_for(self, grouping: Grouping, keys: Map<Text, Key>) -> Bool {
+  @field == grouping.field
+    and identical(@cuts, grouping.cuts)
+    and keys.get(@field) == @key
+    and @has_its_groups()
+}
+
+// Returns true if the groups are the cases or the bands in order, and then any blanks.
+spec fn Axis.has_its_groups(self) -> Bool {
+  answered = @groups.size - if @key.has_blanks { 1 } else { 0 }
+  answered >= 0 and (if @key.has_blanks { @groups[answered] is :blank }) and match @key.kind {
+    :not_in_rows => false
+    :choice(cases) => answered == cases.size
+      and every at, name in cases { @groups[at] is :choice(shown) and shown == name }
+    :number(_, _) => answered == @cuts.size + 1 and every at in 0..answered {
+      @groups[at] is :band(from, below)
+        and identical(from, @cuts.get(at - 1))
+        and identical(below, @cuts.get(at))
+    }
+  }
+}
+
+// Returns true if a value of the axis's field belongs in this group.
+spec fn Axis.admits(self, group: Group, value: F64?) -> Bool {
+  number = value else return group is :blank
+  match @key.kind {
+    :not_in_rows => false
+    :choice(cases) => group is :choice(name)
+      and number.to_int() is some(at)
+      and 0 <= at < cases.size
+      and cases[at] == name
+    :number(bounds, is_f32) => {
+      banded = bounds.as_banded(number)
+      group is :band(from, below)
+        and (if from is some(cut) { banded >= cut or is_f32 and banded >= F64(F32(cut)) })
+        and if below is some(cut) { not banded >= cut }
+    }
+  }
+}
+
+// Returns true if these are the groups of the cell at this position.
+pub spec fn Layout.is_cell(self, cell: Int, groups: [Group]) -> Bool {
+  match @second {
+    none => groups.size == 1 and identical(groups.get(0), @first.groups.get(cell))
+    some(second) => groups.size == 2
+      and second.groups.size > 0
+      and identical(groups.get(0), @first.groups.get(cell / second.groups.size))
+      and identical(groups.get(1), second.groups.get(cell % second.groups.size))
+  }
+}
+
+pub spec fn Layout.cell_for(self, first_value: F64?, second_value: F64?) -> Int? {
+  row = try @first.place(first_value)
+  second = @second else return row
+  row * second.groups.size + try second.place(second_value)
+}
+
+// Whichever cell someone is put in, the groups that it names are theirs.
+pub proof fn a_cell_names_the_groups_of_its_people(
+  layout: Layout,
+  by: [Grouping],
+  keys: Map<Text, Key>,
+  cell: Int,
+  groups: [Group],
+  first_value: F64?,
+  second_value: F64?,
+) {
+  require layout.is_for(by, keys), layout.is_cell(cell, groups)
+  require layout.cell_for(first_value, second_value) == cell
+
+  claim layout.first.admits(groups[0], first_value)
+  claim if layout.second is some(second) { second.admits(groups[1], second_value) }
+
+  if layout.second is some(second)
+      and layout.first.place(first_value) is some(row)
+      and second.place(second_value) is some(column) {
+    prove cell / second.groups.size == row and cell % second.groups.size == column
+  }
 }
