@@ -12,7 +12,7 @@ part tables
 
 import ./core/bounds { Bounds }
 import ./core/budget { Budget, Cost, Reservation }
-import ./core/columns { Columns }
+import ./core/columns { Columns, are_counts_of, are_sums_of }
 import ./core/grouping { Layout }
 import ./core/noise
 import ./core/schema { Field, Key, fields_of, keys_of }
@@ -20,6 +20,9 @@ import ./core/tally { Tally }
 
 // Nothing that an importer can call reads an exact figure, except to add noise to it.
 claim never uses tally.unseal except [Tally.noisy_sum, Tally.noisy_count]
+
+// Nor does it read anyone's values, except to add them to sealed tallies.
+claim never uses Columns.unseal except [Columns.count_by, Columns.sum_by]
 
 // A noisy figure only comes from a query that's charged for it.
 claim never uses Tally.noisy_sum except [Dataset.release, Dataset.tabulate]
@@ -145,9 +148,11 @@ pub fn Dataset.from_raw<R: Record, Row: Record>(rows: [Row], budget: Epsilon) ->
   claim if succeeds { result.holds(rows) and result.is_unspent(budget) }
 
   unspent = Budget.new(budget) else fail :negative_budget
-  var tallies = Map<Text, Tally>(), by_field = Map<Text, List<F64?>>()
+  var tallies = Map<Text, Tally>(), by_field = choice_columns(rows, keys_of<R, Row>)
   for done, field in fields_of<R, Row> {
     invariant are_tallies_of(tallies, fields_of<R, Row>[..done], rows)
+    invariant are_columns_of(by_field, rows) and every name, _ in tallies { by_field.has(name) }
+    invariant has_each_choice(by_field, keys_of<R, Row>)
 
     values = column(rows, field.name)
 
@@ -162,8 +167,8 @@ pub fn Dataset.from_raw<R: Record, Row: Record>(rows: [Row], budget: Epsilon) ->
     by_field[field.name] = values
   }
 
-  for name, key in keys_of<R, Row> {
-    if key.kind is :choice(_) { by_field[name] = column(rows, name) }
+  prove every name, key in keys_of<R, Row> {
+    if key.kind is :number(_, _) { tallies.has(name) }
   }
 
   Dataset {
@@ -174,6 +179,17 @@ pub fn Dataset.from_raw<R: Record, Row: Record>(rows: [Row], budget: Epsilon) ->
     budget: unspent,
     ledger: [],
   }
+}
+
+fn choice_columns<Row: Record>(rows: [Row], keys: Map<Text, Key>) -> Map<Text, List<F64?>> {
+  claim are_columns_of(result, rows) and has_each_choice(result, keys)
+
+  var by_field = Map<Text, List<F64?>>()
+  for name, key in keys {
+    if key.kind is :choice(_) { by_field[name] = column(rows, name) }
+  }
+
+  by_field
 }
 
 // Returns a field's value in each row.
@@ -387,9 +403,30 @@ spec fn Dataset.is_unspent(self, budget: Epsilon) -> Bool {
 }
 
 // Returns true if there's a tally under each of R's numeric field names and no others, which has
-// that field's bounds and counts each row's value of it once, and the head count is of the rows.
+// that field's bounds and counts each row's value of it once, and the head count is of the rows. It
+// also has a column of the rows' values for each field that a table can sum or group by.
 spec fn Dataset.holds<R: Record, Row: Record>(self, rows: [Row]) -> Bool {
-  are_tallies_of(@tallies, fields_of<R, Row>, rows) and @everyone.exact_count() == rows.size
+  are_tallies_of(@tallies, fields_of<R, Row>, rows)
+    and @everyone.exact_count() == rows.size
+    and identical(@keys, keys_of<R, Row>)
+    and (every name, _ in @tallies { is_column_of(@columns.column(name), rows, name) })
+    and every name, key in @keys {
+      key.kind is :not_in_rows or is_column_of(@columns.column(name), rows, name)
+    }
+}
+
+spec fn has_each_choice(by_field: Map<Text, List<F64?>>, keys: Map<Text, Key>) -> Bool {
+  every name, key in keys {
+    if key.kind is :choice(_) { by_field.has(name) }
+  }
+}
+
+spec fn are_columns_of<Row: Record>(by_field: Map<Text, List<F64?>>, rows: [Row]) -> Bool {
+  every name, values in by_field { is_column_of(values, rows, name) }
+}
+
+spec fn is_column_of<Row: Record>(values: [F64?], rows: [Row], field: Str) -> Bool {
+  identical(values, rows.map(row => row.number(field)))
 }
 
 spec fn are_tallies_of<Row: Record>(

@@ -87,18 +87,28 @@ fn answer_cells(
   }
 
   layout = Layout.new(keys, by)
-  totals = if query.summed() is some((_, field)) {
-    columns.sum_by(layout, field, tallies[field].bounds)
-  } else {
-    columns.count_by(layout)
-  }
-
+  totals = tally_cells(tallies, columns, query, layout)
   var cells = List<Cell>()
   for at, tally in totals {
     cells.push(measure_cell(tally, query, layout.groups_of(at), reservation.cost))
   }
 
   cells
+}
+
+fn tally_cells(
+  tallies: Map<Text, Tally>,
+  columns: Columns,
+  query: Query,
+  layout: Layout,
+) -> List<Tally> {
+  claim are_totals_for(result, tallies, columns, query, layout)
+
+  if query.summed() is some((_, field)) {
+    columns.sum_by(layout, field, tallies[field].bounds)
+  } else {
+    columns.count_by(layout)
+  }
 }
 
 fn measure_cell(tally: Tally, query: Query, take groups: List<Group>, cost: Cost) -> Cell {
@@ -109,4 +119,101 @@ fn measure_cell(tally: Tally, query: Query, take groups: List<Group>, cost: Cost
     count = measure_count(tally, cost)
     Cell { groups, value: count.value, cost, sum: none, count }
   }
+}
+
+// The rest of this file is only for claims.
+
+spec fn are_totals_for(
+  totals: [Tally],
+  tallies: Map<Text, Tally>,
+  columns: Columns,
+  query: Query,
+  layout: Layout,
+) -> Bool {
+  layout.has_cell_count(totals.size) and match query {
+    :count => are_counts_of(totals, columns.placed(layout))
+    :sum(field) | :mean(field) => tallies.get(field) is some(whole)
+      and are_sums_of(totals, whole.bounds, columns.placed_values(layout, field))
+  }
+}
+
+spec fn cell_for<Row: Record>(row: Row, layout: Layout) -> Int? {
+  layout.cell_for(row.number(layout.first.field), row.number(layout.last_field()))
+}
+
+// The people whom `are_totals_for` adds up are the rows that were loaded, each in its own cell.
+internal proof fn each_row_is_placed_by_its_own_values<R: Record, Row: Record>(
+  survey: Dataset<R>,
+  rows: [Row],
+  by: [Grouping],
+  layout: Layout,
+  field: Str,
+) {
+  require survey.holds(rows), layout.is_for(by, survey.keys)
+
+  claim identical(survey.columns.placed(layout), rows.map(row => cell_for(row, layout)))
+  claim if survey.tallies.has(field) {
+    identical(
+      survey.columns.placed_values(layout, field),
+      rows.map(row => (cell_for(row, layout), row.number(field))),
+    )
+  }
+}
+
+// Every cell can only have the whole cost if this holds: whatever is in someone's row, and wherever
+// it comes, leaving it out changes no cell but theirs, and that by no more than the sensitivity.
+internal proof fn one_row_changes_one_cell<R: Record, Row: Record>(
+  present: Dataset<R>,
+  absent: Dataset<R>,
+  everyone: [Row],
+  others: [Row],
+  at: Size,
+  query: Query,
+  by: [Grouping],
+  layout: Layout,
+  more: [Tally],
+  less: [Tally],
+) {
+  require at < everyone.size, identical(others, everyone.without(at))
+  require present.holds(everyone), absent.holds(others), layout.is_for(by, present.keys)
+  require are_totals_for(more, present.tallies, present.columns, query, layout)
+  require are_totals_for(less, absent.tallies, absent.columns, query, layout)
+
+  spec theirs = cell_for(everyone[at], layout)
+
+  claim more.size == less.size and every cell in 0..more.size {
+    differ_by(more[cell], less[cell], query, if theirs == cell { 1 } else { 0 })
+  }
+
+  match query {
+    :count => {
+      each_row_is_placed_by_its_own_values(present, everyone, by, layout, "")
+      each_row_is_placed_by_its_own_values(absent, others, by, layout, "")
+      people = present.columns.placed(layout)
+      prove identical(absent.columns.placed(layout), people.without(at))
+      prove people[at] == theirs
+    }
+    :sum(field) | :mean(field) => {
+      each_row_is_placed_by_its_own_values(present, everyone, by, layout, field)
+      each_row_is_placed_by_its_own_values(absent, others, by, layout, field)
+      people = present.columns.placed_values(layout, field)
+      prove identical(absent.columns.placed_values(layout, field), people.without(at))
+      prove people[at].0 == theirs
+      prove absent.tallies.get(field)?.bounds == present.tallies.get(field)?.bounds
+      prove every cell in 0..more.size {
+        differ_by(more[cell], less[cell], query, if theirs == cell { 1 } else { 0 })
+      } by {
+        columns.one_person_is_in_one_sum(more[cell], less[cell], cell, people, at)
+      }
+    }
+  }
+}
+
+// Returns true if the figures that a query draws on differ by at most this many people's worth.
+spec fn differ_by(more: Tally, less: Tally, query: Query, people: Int) -> Bool {
+  0 <= more.exact_count() - less.exact_count() <= people
+    and if query is not :count {
+      more.bounds == less.bounds
+        and (more.exact_sum() - less.exact_sum()).abs() <= people * more.bounds.sensitivity()
+    }
 }

@@ -119,6 +119,11 @@ pub fn Layout.new(keys: Map<Text, Key>, by: [Grouping]) -> Layout fails Grouping
   }
 }
 
+// With only one grouping, this is its field too, and `cell_of` ignores the second value.
+pub fn Layout.last_field(self) -> Str {
+  if @second is some(second) { second.field } else { @first.field }
+}
+
 // How many cells each of the first grouping's groups has.
 fn Layout.width(self) -> Size { @second?.groups.size else 1 }
 
@@ -206,6 +211,11 @@ spec fn Axis.admits(self, group: Group, value: F64?) -> Bool {
         and if below is some(cut) { not banded >= cut }
     }
   }
+}
+
+// Returns true if this is one cell for every group, or for every pair.
+pub spec fn Layout.has_cell_count(self, count: Int) -> Bool {
+  count == @first.groups.size * if @second is some(second) { second.groups.size } else { 1 }
 }
 
 // Returns true if these are the groups of the cell at this position.

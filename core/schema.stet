@@ -103,6 +103,12 @@ pub const keys_of<R: Record, Row: Record>: Map<Text, Key> =
   shared_keys(fields_of<R, Row>, R.forms(), Row.forms())
 
 fn shared_keys(fields: [Field], declared: Map<Text, Form>, raw: Map<Text, Form>) -> Map<Text, Key> {
+  claim every name, key in result {
+    if key.kind is :number(bounds, _) {
+      any field in fields { field.name == name and field.bounds == bounds }
+    }
+  }
+
   var keys = Map<Text, Key>()
   for name, form in declared {
     raw_form = raw.get(name) else Form {}
