@@ -13,7 +13,7 @@ part tables
 import ./core/bounds { Bounds }
 import ./core/budget { Budget, Cost, Reservation }
 import ./core/columns { Columns, are_counts_of, are_sums_of }
-import ./core/grouping { Layout }
+import ./core/grouping { Layout, are_valid }
 import ./core/noise
 import ./core/schema { Field, Key, fields_of, keys_of }
 import ./core/tally { Tally }

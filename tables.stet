@@ -52,16 +52,61 @@ fn Query.summed(self) -> (Statistic, Str)? {
   }
 }
 
+fn Query.least_cost(self) -> Cost {
+  if @summed() is some((statistic, _)) { statistic.least_cost } else { least_count_cost }
+}
+
 // Releases a cell for each group of one grouping, or for each pair of groups of two.
 pub fn Dataset.tabulate(edit self, query: Query, by: [Grouping], cost: Epsilon) -> Table
     fails QueryError | GroupingError uses Random {
-  least = if query.summed() is some((statistic, _)) {
-    statistic.least_cost
-  } else {
-    least_count_cost
+  spec figures = if query is :mean(_) { 2 } else { 1 }
+
+  claim if fails { identical(self, old self) and noise.laplace never called }
+  claim if succeeds {
+    @spent() == old @spent() + cost and identical(@ledger, old @ledger + [Entry.table(result)])
   }
 
-  reservation = reserve(edit @budget, cost, least)
+  claim if succeeds {
+    result.query == query and identical(result.groupings, by) and result.cost == cost
+  }
+
+  // A refusal depends only on the query, the budget and the record's type.
+  claim if cost.units < figures {
+    fails QueryError(:cost_too_small(least)) and least.units == figures
+  } else if cost > (old self).remaining() {
+    fails QueryError(:over_budget(asked, left)) and asked == cost and left == (old self).remaining()
+  } else if query is :sum(field) | :mean(field) and not (old @tallies).has(field) {
+    fails QueryError(:unknown_field(name)) and name == field
+  } else if not are_valid(by, old @keys) {
+    fails GroupingError(problem) and Layout.new(old @keys, by) fails problem
+  } else {
+    succeeds
+  }
+
+  // The cells are laid out for these groupings, and totaled from this dataset.
+  claim before tally_cells(tallies, values, asked, layout) {
+    identical(tallies, old @tallies)
+      and identical(values, old @columns)
+      and asked == query
+      and layout.is_for(by, old @keys)
+  }
+
+  // Each cell is measured once, from its own tally and at the whole cost, and nothing else is.
+  claim never uses noise.laplace except [measure_cell]
+  claim before measure_cell(tally, asked, _, paid) {
+    last tally_cells(_, _, _, _) returned totals
+      and identical(some(tally), totals.get(measure_cell.calls.size))
+      and asked == query
+      and paid == cost
+  }
+
+  claim if succeeds {
+    tally_cells.calls.size == 1 and every tally_cells(_, _, _, layout) returned totals {
+      result.cells.size == totals.size and are_measured(result.cells, layout)
+    }
+  }
+
+  reservation = reserve(edit @budget, cost, query.least_cost())
   cells = answer_cells(@tallies, @keys, @columns, query, by, reservation) catch error {
     @budget.cancel(take reservation)
     fail error
@@ -82,6 +127,8 @@ fn answer_cells(
   by: [Grouping],
   reservation: Reservation,
 ) -> List<Cell> fails QueryError | GroupingError {
+  proved require reservation.cost >= query.least_cost()
+
   if query.summed() is some((_, field)) and not tallies.has(field) {
     fail QueryError.unknown_field(field)
   }
@@ -90,6 +137,8 @@ fn answer_cells(
   totals = tally_cells(tallies, columns, query, layout)
   var cells = List<Cell>()
   for at, tally in totals {
+    invariant cells.size == at and are_measured(cells, layout)
+
     cells.push(measure_cell(tally, query, layout.groups_of(at), reservation.cost))
   }
 
@@ -112,6 +161,24 @@ fn tally_cells(
 }
 
 fn measure_cell(tally: Tally, query: Query, take groups: List<Group>, cost: Cost) -> Cell {
+  proved require cost >= query.least_cost()
+  claim identical(result.groups, old groups) and result.cost == cost
+
+  // It draws each figure once, from this tally, and those together use the cost.
+  claim before Tally.noisy_sum(source, _) { identical(source, tally) }
+  claim before Tally.noisy_count(source, _) { identical(source, tally) }
+  claim Tally.noisy_sum.calls.size == if query is :count { 0 } else { 1 }
+  claim Tally.noisy_count.calls.size == if query is :sum(_) { 0 } else { 1 }
+  claim result.answers(query, tally.bounds)
+
+  claim every Tally.noisy_sum(_, paid) returned steps {
+    result.sum is some(sum) and sum.shows_sum(steps, tally.bounds, paid)
+  }
+
+  claim every Tally.noisy_count(_, paid) returned people {
+    result.count is some(count) and count.shows_count(people, paid)
+  }
+
   if query.summed() is some((statistic, field)) {
     Release { value, sum, count, .. } = measure(tally, statistic, field, cost)
     Cell { groups, value, cost, sum, count }
@@ -122,6 +189,29 @@ fn measure_cell(tally: Tally, query: Query, take groups: List<Group>, cost: Cost
 }
 
 // The rest of this file is only for claims.
+
+// Returns true if the cell divides its cost and works out its value as a plain release does.
+spec fn Cell.answers(self, query: Query, bounds: Bounds) -> Bool {
+  match query {
+    :count => @sum is none
+      and @count is some(count)
+      and count.cost == @cost
+      and identical(@value, count.value)
+    :sum(field) | :mean(field) => @sum is some(sum) and {
+      statistic: Statistic = if query is :sum(_) { :sum } else { :mean }
+      plain = Release { statistic, field, value: @value, cost: @cost, sum, count: @count }
+      plain.answers(statistic, field, @cost) and plain.has_right_value(bounds)
+    }
+  }
+}
+
+// Returns true if the calls of `measure_cell` gave just these cells, which are in the layout's
+// order.
+spec fn are_measured(cells: [Cell], layout: Layout) -> Bool {
+  cells.size == measure_cell.calls.size and every at, cell in cells {
+    identical(measure_cell.calls[at].result, some(cell)) and layout.is_cell(at, cell.groups)
+  }
+}
 
 spec fn are_totals_for(
   totals: [Tally],
@@ -216,4 +306,17 @@ spec fn differ_by(more: Tally, less: Tally, query: Query, people: Int) -> Bool {
       more.bounds == less.bounds
         and (more.exact_sum() - less.exact_sum()).abs() <= people * more.bounds.sensitivity()
     }
+}
+
+// A table's cells and refusals go by these alone, and they're the same whatever was loaded.
+pub proof fn the_rows_decide_no_cell_or_refusal<R: Record, Row: Record>(
+  one: Dataset<R>,
+  other: Dataset<R>,
+  rows: [Row],
+  other_rows: [Row],
+  field: Str,
+) {
+  require one.holds(rows), other.holds(other_rows)
+
+  claim identical(one.keys, other.keys) and one.tallies.has(field) == other.tallies.has(field)
 }
