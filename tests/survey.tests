@@ -33,3 +33,6 @@ pub fn releases(survey: Dataset<Response>) -> List<Release> {
     release
   })
 }
+
+// tables.tests has a type with this name and these cases too.
+pub type Region = north | south | east

@@ -2,6 +2,7 @@
 
 import clock { FakeRandom }
 import privacy { Dataset, Epsilon, Grouping, GroupingError, Measurement, Query, Table }
+import ./survey as elsewhere
 
 with Random = FakeRandom { seed: 7 }
 
@@ -153,6 +154,11 @@ test "raw rows that hold a choice as text still load" {
   expect survey.sum("hours", million).value == 150.0
   expect values(survey.tabulate(:count, [by("smoker")], million)) == [2.0, 2.0, 1.0]
   expect survey.tabulate(:count, [by("region")], million) fails :not_in_rows("region")
+}
+
+test "another module's choice isn't the same type, even with the same name and cases" {
+  var survey = Dataset<Person>.from_raw(rows(elsewhere.Region.north, elsewhere.Region.south), 1)
+  expect survey.tabulate(:count, [by("region")], 1) fails :not_in_rows("region")
 }
 
 test "a raw field that can't be read as its choice isn't read at all" {

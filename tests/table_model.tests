@@ -1,0 +1,130 @@
+// Compares tables with a slow, plain version: filter the rows for each cell, load just those, and
+// ask for a plain release.
+
+import clock { FakeRandom }
+import privacy { Cell, Dataset, Group, Grouping, Query }
+import ./survey { lavish }
+
+with Random = FakeRandom { seed: 7 }
+
+type Region = north | south | east
+type Level = Int where -3 <= it <= 4
+
+data Person { region: Region, smoker: Bool, level: Level, change: Level }
+
+// Few values, so that they often equal a cut or pass a bound.
+type Near = Int where -6 <= it <= 6
+data Row { region: Region?, smoker: Bool, level: Near?, change: Near }
+
+type By = region | smoker | level(List<Near>) | change(List<Near>)
+
+// Every other cut falls between two whole numbers.
+fn cuts_from(picks: [Near]) -> List<F64> {
+  Set.of(picks + [0]).keys().sorted().map(pick => F64(pick) * 1.5)
+}
+
+fn By.grouping(self) -> Grouping {
+  match self {
+    :region => Grouping { field: "region" }
+    :smoker => Grouping { field: "smoker" }
+    :level(picks) => Grouping { field: "level", cuts: cuts_from(picks) }
+    :change(picks) => Grouping { field: "change", cuts: cuts_from(picks) }
+  }
+}
+
+fn bands(cuts: [F64]) -> List<Group> {
+  var found = List<Group>(), from: F64? = none
+  for cut in cuts {
+    found.push(:band(from, cut))
+    from = cut
+  }
+
+  found + [:band(from, none)]
+}
+
+fn By.groups(self) -> List<Group> {
+  match self {
+    :region => [:choice("north"), :choice("south"), :choice("east"), :blank]
+    :smoker => [:choice("false"), :choice("true")]
+    :level(picks) => bands(cuts_from(picks)) + [:blank]
+    :change(picks) => bands(cuts_from(picks))
+  }
+}
+
+fn is_in_band(raw: Near?, group: Group) -> Bool {
+  value = F64((raw else return group is :blank).clamp(-3, 4))
+  group is :band(from, below) and (from else -99.0) <= value < (below else 99.0)
+}
+
+fn By.has(self, group: Group, row: Row) -> Bool {
+  match self {
+    :region => group == if row.region is some(region) { :choice(region.name) } else { :blank }
+    :smoker => group == :choice("{row.smoker}")
+    :level(_) => is_in_band(row.level, group)
+    :change(_) => is_in_band(row.change, group)
+  }
+}
+
+fn plain_cell(rows: [Row], query: Query, groups: [Group]) -> Cell {
+  var survey = Dataset<Person>.from_raw(rows, lavish)
+  release = match query {
+    :count => {
+      count = survey.count(lavish)
+      return Cell { groups, value: count.value, cost: lavish, sum: none, count }
+    }
+    :sum(field) => survey.sum(field, lavish)
+    :mean(field) => survey.mean(field, lavish)
+  }
+
+  Cell { groups, value: release.value, cost: release.cost, sum: release.sum, count: release.count }
+}
+
+fn plain_cells(rows: [Row], query: Query, first: By, second: By?) -> List<Cell> {
+  var cells = List<Cell>()
+  for outer in first.groups() {
+    people = rows.filter(row => first.has(outer, row))
+    if second is some(by) {
+      for inner in by.groups() {
+        cells.push(plain_cell(people.filter(row => by.has(inner, row)), query, [outer, inner]))
+      }
+    } else {
+      cells.push(plain_cell(people, query, [outer]))
+    }
+  }
+
+  cells
+}
+
+test "each cell is a plain release of just its rows" (rows: List<Row>, first: By, second: By?) {
+  query = each(Query.count, Query.sum("level"), Query.mean("level"), Query.mean("change"))
+  var groupings = [first.grouping()].list()
+  if second is some(by) { groupings.push(by.grouping()) }
+
+  var survey = Dataset<Person>.from_raw(rows, lavish)
+  if groupings.size == 2 and groupings[0].field == groupings[1].field {
+    expect survey.tabulate(query, groupings, lavish) fails :repeated(_)
+  } else {
+    cells = survey.tabulate(query, groupings, lavish).cells
+    expect cells == plain_cells(rows, query, first, second)
+  }
+}
+
+test "every figure of a mean gets the noise that half of the whole cost buys, and its own" {
+  var survey = Dataset<Person>.from_raw(List<Row>(), 1000)
+
+  // Each list has both cells' sums and counts, as multiples of the scale of their noise.
+  draws = List.filled_by(10_000, _ => {
+    cells = survey.tabulate(:mean("level"), [By.smoker.grouping()], 0.1).cells
+    sums = cells.filter_map(cell => cell.sum).map(sum => sum.value / (4.0 / 0.05))
+    sums + cells.filter_map(cell => cell.count).map(count => count.value / (1.0 / 0.05))
+  })
+
+  for one in 0..4 {
+    expect 0.96 < draws.sum(noise => noise[one].abs()) / 10_000.0 < 1.04
+
+    // Noise that was shared would give 2 here.
+    for other in 0..one {
+      expect (draws.sum(noise => noise[one] * noise[other]) / 10_000.0).abs() < 0.1
+    }
+  }
+}
