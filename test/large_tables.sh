@@ -1,0 +1,93 @@
+#!/bin/sh
+# Checks that a table of 1,000 cells over a million records takes a second at most, and that 100
+# grouping fields load as fast, for each value, as 10 do.
+set -e
+
+package=$PWD
+work=$(mktemp -d)
+trap 'rm -rf "$work"' EXIT
+cd "$work"
+mkdir src
+head -n 1 "$package/package.stet" >package.stet  # Only the version of Stet.
+stet add "$package" health/privacy >/dev/null
+echo '  may use Random' >>package.stet
+
+# Declares a record with this name and this many choices.
+record() {
+  echo "data $1 {"
+  seq -f '  question_%03g: Answer? = :yes,' "$2"
+  echo '}'
+}
+
+cat >src/main.stet <<END
+import health/privacy { Dataset, Grouping, Query, Record }
+import random
+
+type Answer = yes | no | unsure
+type District = $(seq -f 'district_%g' -s ' | ' 100)
+
+data Person {
+  district: District,
+  age: Int where 0 <= it <= 120,
+  hours: F64 where 0 <= it <= 80,
+}
+
+$(record Narrow 10)
+
+$(record Wide 100)
+
+// Each time is the best of several tries, since other work can only slow one down.
+fn time_to_load<R: Record>(rows: [R]) -> Duration {
+  var best = 1h
+  for _ in 0..10 {
+    start = Clock.monotonic()
+    var survey = Dataset<R>.new(rows, 1)
+    best = min(best, Clock.monotonic() - start)
+    _ = survey.tabulate(:count, [Grouping { field: "question_010" }], 1)
+  }
+
+  best
+}
+
+fn time_to_tabulate(edit survey: Dataset<Person>, query: Query, by: [Grouping]) -> Duration {
+  var best = 1h
+  for _ in 0..3 {
+    start = Clock.monotonic()
+    cells = survey.tabulate(query, by, 1_000_000).cells
+    best = min(best, Clock.monotonic() - start)
+    if cells.size != 1000 or cells.filter_map(cell => cell.count?.value).sum() != 1e6 {
+      panic("the table should have 1,000 cells, with everyone in one of them")
+    }
+  }
+
+  best
+}
+
+fn bands(field: Str, count: Int) -> Grouping {
+  Grouping { field, cuts: List.filled_by(count - 1, at => F64(at + 1) * 80.0 / F64(count)) }
+}
+
+fn main() -> u8 {
+  var rng = random.new(1)
+  people = List.filled_by(1_000_000, _ => Person {
+    district: District.all[rng.below(100)],
+    age: rng.below(100),
+    hours: rng.float() * 80.0,
+  })
+
+  var survey = Dataset<Person>.new(people, 100_000_000)
+  times = [
+    time_to_tabulate(edit survey, :count, [Grouping { field: "district" }, bands("age", 10)]),
+    time_to_tabulate(edit survey, :mean("age"), [bands("hours", 1000)]),
+    time_to_tabulate(edit survey, :mean("hours"), [bands("age", 25), bands("hours", 40)]),
+  ]
+
+  narrow = time_to_load(List.filled(100_000, Narrow {}))
+  wide = time_to_load(List.filled(10_000, Wide {}))
+  Console.print("The tables took {times.list()}. Loading took {narrow} for 10 fields, {wide} for 100")
+  if times.all(time => time <= 1s) and wide < narrow * 5 { 0 } else { 1 }
+}
+END
+
+stet build src/main.stet -o tables >/dev/null
+./tables
