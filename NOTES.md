@@ -2,6 +2,7 @@
 
 ## Open questions
 - **Is a raw choice of "the same type" if it differs only by `?` or by a `where`?** We assume so, since the raw rows are meant to have blanks and no limits. Another variant with the same cases isn't the same type, and nor is a `distinct` one. A `where` on a choice doesn't remove any of its groups, as there's no nearer case to clamp a raw value to.
+- **May a record need one more line to build?** One kind now does: a `pub data` record or raw row that's loaded from another module, and has a field whose variant is private to its own module. Stet won't list that variant's cases for us, or let us pass over it. Making the variant `pub` mends it, and so does `pub Response is privacy.Record { may read }`.
 
 ## Rules that must always hold
 1. A numeric field that lacks a lower or an upper bound is refused before any query runs.

@@ -150,7 +150,8 @@ every wrapper of Value is Value {
   }
 }
 
-every variant of Value is Value {
+// What a case holds is never read, and may be of a type that the caller can't name.
+every variant of Any is Value {
   fn bounds(_outer: [Range]) -> Bounds? fails Problem { none }
 
   fn form() -> Form {

@@ -57,6 +57,27 @@ expect_refusal "uses a field that isn't" "$person" "$load
 expect_refusal "so it isn't public" "import health/privacy/core/tally { Tally }
 $person" "$load"
 
+# A record from another module may use that module's private variant. Inside another variant, that
+# needs nothing. As a field's own type it's a choice, whose cases the record has to lend.
+cat >src/forms.stet <<'END'
+import health/privacy
+
+type Shift = day | night
+pub type Job = unemployed | employed(Shift)
+pub data Adult { job: Job = :unemployed }
+pub data Worker { shift: Shift = :night }
+pub Worker is privacy.Record { may read }
+END
+
+write_program 'import ./forms { Adult, Worker }' \
+  '  var adults = Dataset<Adult>.new([Adult {}], 1000)
+  var workers = Dataset<Worker>.new([Worker {}], 1000)
+  shifts = workers.tabulate(:count, [privacy.Grouping { field: "shift" }], 1000)
+  Console.print("{adults.count(1000).value} {shifts.cells.map(cell => cell.value)}")'
+stet build src/main.stet --dev -o shifts
+test "$(./shifts)" = '1 [0, 1]'
+rm src/forms.stet
+
 # A census of ten million people, in a record with private fields. The noise in the mean has a
 # scale of 0.00003, so it can't reach the first decimal place.
 write_program 'type Person { id: Int, age: Int where 0 <= it <= 120 }
