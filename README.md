@@ -1,8 +1,8 @@
 # privacy
 
-A Stet package that releases noisy sums and means of survey records. It reads each field's bounds
-from the record's type, adds Laplace noise scaled to them, and refuses any query that would
-overspend the privacy budget.
+A Stet package that releases noisy counts, sums and means of survey records, alone or in tables. It
+reads each field's bounds from the record's type, adds Laplace noise scaled to them, and refuses any
+query that would overspend the privacy budget.
 
 Add it to your program with `stet add DIR health/privacy`, where DIR is this folder, and write
 `may use Random` below its entry in package.stet.
@@ -32,31 +32,74 @@ demo/main.stet is a longer example, with outliers and blank answers. Build it wi
 
 | Call | What it does |
 |-|-|
-| `Dataset<R>.new(records, budget)` | Totals the records, and sets the budget (epsilon) |
+| `Dataset<R>.new(records, budget)` | Totals the records, seals the values that tables need, and sets the budget (epsilon) |
 | `Dataset<R>.from_raw(rows, budget)` | The same, for rows of another type with R's numeric field names. Their values are clamped into R's bounds |
 | `sum(field, cost)` | Releases a sum, with noise of scale sensitivity / cost |
 | `mean(field, cost)` | Releases a noisy sum over a noisy count, each at half the cost |
 | `release(statistic, field, cost)` | Either of those, chosen at run time |
 | `count(cost)` | Releases the number of records, with noise of scale 1 / cost |
-| `ledger` | Lists each answer in order, as a `:release` or a `:count`. Each has a `cost()` |
+| `tabulate(query, by, cost)` | Releases a table of `:count`, `:sum(field)` or `:mean(field)`, by one grouping or two |
+| `ledger` | Lists each answer in order, as a `:release`, a `:count` or a `:table`. Each has a `cost()` |
 | `total()`, `spent()`, `remaining()` | Show the budget |
 
 A query fails with `:over_budget`, `:cost_too_small` or `:unknown_field`, and loading fails with
 `:negative_budget` or `:not_a_number`.
 
+## Tables
+A person is in only one of a table's cells, so each cell gets the whole cost, which is charged once.
+
+```stet
+import health/privacy { Dataset, Grouping }
+
+type Region = north | south
+data Worker { region: Region, age: Int where 0 <= it <= 120, hours: Int where 0 <= it <= 80 }
+
+fn main() {
+  workers = List.filled_by(5000, n => Worker { region: Region.all[n % 2], age: n % 99, hours: 38 })
+  var survey = Dataset<Worker>.new(workers, budget: 1.0)
+
+  by = [Grouping { field: "region" }, Grouping { field: "age", cuts: [18.0, 65.0] }]
+  Console.print("{survey.tabulate(:mean("hours"), by, cost: 0.5)}")
+}
+```
+
+```
+mean of hours for region north, age under 18: 36.60217391304348
+mean of hours for region north, age 18 to under 65: 37.71895973154363
+mean of hours for region north, age 65 and over: 38.4840613931523
+mean of hours for region south, age under 18: 38.75541125541125
+mean of hours for region south, age 18 to under 65: 37.635214827295705
+mean of hours for region south, age 65 and over: 37.798122065727696
+```
+
+A table has its `query`, `groupings`, `cost` and `cells`. There's a cell for every group or pair,
+even an empty one. It has its `groups`, and the `value`, `cost`, `sum` and `count` that a plain
+release would show for just those people.
+
+| A field to group by | Its groups |
+|-|-|
+| A Bool, or a variant whose cases hold nothing | A `:choice(name)` for each case, in declared order, with false first |
+| A number, with cuts that are finite and strictly rising | A `:band(from, below)` on each side of each cut. A value that equals a cut belongs above it |
+| Either of those, if it's optional in the rows that were loaded | The same, and then `:blank` |
+
+With `from_raw`, a choice can only group if the rows have a field of the same name and type. After
+the three refusals above, a table fails with a `GroupingError` that says what's wrong with a
+grouping. For tables, a dataset keeps about 9 bytes for each value of each field that can group.
+
 ## Declaring a record
 A numeric field is an integer, a float or a Decimal, or an optional of one. Write its bounds as
 plain comparisons with constants, in a `where` on the field, its type or the record. If either bound
-is missing, your program doesn't build, and the error names the field. Other fields are ignored. To
-leave out a number such as an id, or to use a record with private fields, write
-`pub Response is privacy.Record { may read; skip id }`.
+is missing, your program doesn't build, and the error names the field. A choice needs no bounds, and
+other fields are ignored. To leave out a field such as an id, or to use a record with private fields
+or a private variant, write `pub Response is privacy.Record { may read; skip id }`.
 
 ## What you have to see to
 - Give it one record for each person.
 - Keep one Dataset for the records. The budget isn't saved, so if you load them again, pass what
   remained as the new budget.
 - Don't provide your own `Random` outside tests, since noise that can be predicted hides nothing.
-- Publish releases and not how long they took, which depends on the noise.
+- Publish releases and not how long they took, which depends on the noise, and for a table on the
+  records.
 
 ## What's proved
 Each proof is about calls that return. Those about a Dataset hold for any record type.
@@ -64,10 +107,11 @@ Each proof is about calls that return. Those about a Dataset hold for any record
 **The budget**
 - Spending never exceeds the total, and always equals the sum of the costs in the ledger. No method
   changes the total, or an entry that's already in the ledger.
-- A query is answered exactly when its field is known, and its cost is within what remains and at
-  least a millionth (two for a mean). It then spends that cost and is added to the ledger.
-- A query that's refused changes nothing and draws no noise. The refusal holds only what was asked
-  for, the least cost or what remains.
+- A query is answered exactly when its cost is within what remains and at least a millionth (two for
+  a mean), any field to sum is known, and any groupings are valid. It then spends that cost once,
+  and is one more entry in the ledger.
+- A query that's refused changes nothing and draws no noise. The refusal depends only on what was
+  asked for, what remains and the types of the record and the rows.
 
 **From rows to totals**
 - Loading succeeds unless the budget is negative or a field's value is NaN.
@@ -75,9 +119,10 @@ Each proof is about calls that return. Those about a Dataset hold for any record
   bounds that were read for it. The sensitivity is never below the largest magnitude within those
   bounds.
 - So if two lists of rows load, and one has a row more, their sums differ by at most the sensitivity
-  and their counts by at most one. They have the same fields and bounds.
+  and their counts, including the head count, by at most one. They have the same fields and bounds.
 - A field is read as its own value, to the precision of an F64. This is proved for one record, which
-  has a field of each numeric type (core/every_kind.stet). For other records it's only tested.
+  has a field of each numeric type, a Bool and a variant (core/every_kind.stet). For other records
+  it's only tested.
 - Given the ranges in a field's `where`, bounds are only found if there's a lower and an upper end.
   An integer's or a Decimal's bounds then hold just the values that all those ranges allow, taking
   each bound at the digits that Stet gives for it. Of the Decimals, this is proved for `Decimal(2)`.
@@ -87,7 +132,7 @@ Each proof is about calls that return. Those about a Dataset hold for any record
 
 **From totals to a release**
 - Each noisy sum or count is the exact one plus one new draw of noise, which is asked for with that
-  sensitivity (1 for a count). The costs of a query's draws add up to what it's charged.
+  sensitivity (1 for a count). The costs of a plain query's draws add up to what it's charged.
 - A release names the statistic and the field that were asked for, and shows each figure that was
   drawn with its sensitivity and cost.
 - A mean is the noisy sum over the noisy count, or over 1 if that's more, clamped into the bounds.
@@ -97,21 +142,39 @@ Each proof is about calls that return. Those about a Dataset hold for any record
   zero is thrown away, and its sign is one toss of a fair coin. This doesn't say how likely each
   size is.
 
+**Tables**
+- Given the groups of each field's type, a table has a cell for every group or pair, in order. Which
+  cells it has doesn't depend on the rows.
+- A cell's exact figures take in just the rows that are placed in it, each once. A row is placed by
+  its own values, in a cell that names its case, its band or its blank. Working out the number
+  that's compared with the cuts is only tested.
+- If two lists of rows load, and one has a row more, only that row's cell differs, by at most the
+  sensitivity in its sum and one in its count.
+- Each figure of each cell gets one new draw of noise. A cell's draws together use the table's cost,
+  and it's split, shown and made into a value as in a plain release.
+
 ## What the compiler checks
 - The exact figures are sealed in core/tally.stet. The function that unseals them is reached only to
-  add noise, in a query that's charged. test/sealed.sh fails if that module offers anything new.
+  add noise, in a query that's charged.
+- People's values are sealed in core/columns.stet, and are unsealed only to be added to sealed
+  figures. test/sealed.sh fails if either module offers anything new.
 - A Dataset can't be copied or printed, and the package never provides a `Random` of its own.
 
 ## What's only tested
 - Finding a type's numeric fields and the ranges in their `where`, reading the numbers in those, and
   stopping the build for a field that lacks a bound. Also that valid bounds are accepted.
+- Finding a type's choices and their cases, whether a field is optional, and whether a raw field has
+  a choice's type.
+- Clamping and rounding a value before it's banded, so that one which equals a cut is above it.
 - Working out a float's bounds from its ranges.
 - That the sensitivity of a float or a Decimal covers a constant whose digits aren't its exact value,
   and is little more than it needs to be. NOTES.md says how clamping treats such a constant.
 - Converting between numbers and whole steps, which both clamping and a release's figures rely on,
   and that a value too large for an Int goes to the *nearer* bound.
 - That the noise has the Laplace distribution, and so the privacy guarantee as a whole.
-- That loading takes time in proportion to the number of values.
-- Which row and field a `:not_a_number` names, and the text of a release or a refusal.
+- That loading takes time in proportion to the number of values, and that a table of 1,000 cells
+  over a million records takes under a second (about 0.1 s).
+- Which row and field a `:not_a_number` names, which problem a `GroupingError` names, and the text
+  of a release, a table or a refusal.
 
 Overflow in the noise is checked at run time.
