@@ -68,7 +68,7 @@ pub fn Entry.cost(self) -> Epsilon {
   match self {
     :release(release) => release.cost
     :count(count) => count.cost
-    :table(cells) => cells.cost
+    :table(answered) => answered.cost
   }
 }
 
@@ -77,7 +77,7 @@ Entry is Shown {
     match self {
       :release(release) => "{release}"
       :count(count) => "count: {count.value} (cost {count.cost})"
-      :table(cells) => "{cells}"
+      :table(answered) => "table of {answered.query} (cost {answered.cost})\n{answered}"
     }
   }
 }

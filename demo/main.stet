@@ -48,7 +48,7 @@ fn main() {
     match entry {
       :release(release) => Console.print("  {release.cost}  {describe(release)}")
       :count(count) => Console.print("  {count.cost}  count: {count.value}")
-      :table(cells) => Console.print("  {cells.cost}  table: {cells.query}")
+      :table(answered) => Console.print("  {answered.cost}  table of {answered.query}")
     }
   }
 

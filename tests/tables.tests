@@ -186,8 +186,15 @@ test "a table prints a line for each cell" {
     mean of age for age 65 and over, smoker true: 65
     mean of age for age 65 and over, smoker (blank): 0
     """
+}
 
+test "its entry in the ledger also prints what it cost" {
+  var survey = five_people()
   _ = survey.tabulate(:count, [by("region")], million)
-  expect "{survey.ledger[1]}"
-    == "count for region north: 3\ncount for region south: 2\ncount for region east: 0"
+  expect "{survey.ledger[0]}" == """
+    table of count (cost 1000000.000000)
+    count for region north: 3
+    count for region south: 2
+    count for region east: 0
+    """
 }
