@@ -24,16 +24,7 @@ pub fn Columns.count_by(self, layout: Layout) -> List<Tally> {
   claim layout.has_cell_count(result.size) and are_counts_of(result, @placed(layout))
 
   var counts = List.filled(layout.cell_count(), Size(0))
-  cells = @cells(layout)
-  for done, cell in cells {
-    invariant counts.size == layout.cell_count()
-    invariant every at, count in counts {
-      count == @placed(layout)[..done].count(other => other == at)
-    }
-
-    counts[cell] += 1
-  }
-
+  for cell in @cells(layout) { counts[cell] += 1 }
   counts.map(count => Tally.of_people(count))
 }
 
@@ -45,7 +36,6 @@ pub fn Columns.sum_by(self, layout: Layout, field: Str, bounds: Bounds) -> List<
   values = @values(field)
   var by_cell = List.filled(layout.cell_count(), List<F64>())
   for person, cell in @cells(layout) {
-    invariant by_cell.size == layout.cell_count()
     invariant every at, found in by_cell {
       identical(found, values_in(at, @placed_values(layout, field)[..person]))
     }
