@@ -1,8 +1,8 @@
 # Notes
 
 ## Open questions
-- **Is a raw choice of "the same type" if it differs only by `?` or by a `where`?** We assume so, since the raw rows are meant to have blanks and no limits. Another variant with the same cases isn't the same type, and nor is a `distinct` one. A `where` on a choice doesn't remove any of its groups, as there's no nearer case to clamp a raw value to.
-- **May a record need one more line to build?** One kind now does: a `pub data` record or raw row that's loaded from another module, and has a field whose variant is private to its own module. Stet won't list that variant's cases for us, or let us pass over it. Making the variant `pub` mends it, and so does `pub Response is privacy.Record { may read }`.
+- **Is a cell's "count of people" its noisy count?** We assume so. Withholding by the exact count would give it away: with a minimum of 1, it would say for certain whether anyone is in a group, however little was paid. That breaks rules 4 and 9, so we kept them. The price is that a group below the minimum is sometimes shown, even an empty one, and a group above it is sometimes withheld. README.md says how often.
+- **May a minimum make a table of sums noisier?** It needs a noisy count of each cell, and the table is charged only once. So we assume that it splits its cost as a mean does. That doubles the noise in each sum, and the table has to cost at least two millionths.
 
 ## Rules that must always hold
 1. A numeric field that lacks a lower or an upper bound is refused before any query runs.
@@ -13,9 +13,10 @@
 6. A refused or failed query spends nothing and releases nothing.
 7. The ledger lists every release, count and table, and its costs add up to what was spent.
 8. Adding or removing one person changes the exact figures of one of a table's cells at most, by no more than their sensitivity, and every figure gets its own noise.
-9. A table's cells, their order and any refusal never depend on what's in the records.
-10. A table spends its cost exactly once, or nothing if it's refused.
+9. Which cells a table has, their order and any refusal never depend on what's in the records. Whether a cell is withheld depends only on the minimum and the cell's noisy count.
+10. A table spends its cost exactly once, however many cells are withheld, or nothing if it's refused.
 11. Nothing that a dataset keeps of the records can be read.
+12. A withheld cell shows no figure, whether it's read from the answer, printed, or found in the ledger.
 
 ## Other rules
 - Taking part is itself a secret, so one person's effect is that of adding or removing a record. Changing a person's answers counts as a removal and an addition, so it's protected at twice the cost.
@@ -31,14 +32,17 @@
 - A raw value is rounded to the nearest step. An infinity is clamped, and a NaN fails the load.
 - A value of none is left out of its field's sum and count.
 - A Duration isn't numeric, and a value inside a list or a nested record isn't a field. Neither can be queried or grouped by.
-- When a mean's cost is an odd number of millionths, the sum gets the extra one.
+- When a cost that's split between a sum and a count is an odd number of millionths, the sum gets the extra one.
 - A mean divides by 1 if its noisy count is less than that, and is then clamped into the field's bounds. The release also shows the noisy sum and count as they were drawn.
 - A noisy sum isn't clamped, so it may be negative even if no value is.
 - A budget of zero is allowed, and refuses every query.
 - A count takes in every record, blanks and all. It isn't clamped, so it may be negative.
-- A table has one grouping, or two on different fields. It has a cell for every group or pair, with the first grouping changing slowest, and each cell is a plain release of just its records at the table's whole cost.
+- A table has one grouping, or two on different fields. It has a cell for every group or pair, with the first grouping changing slowest, and each cell is a plain release of just its records at the table's whole cost. The exception is a table of sums with a minimum, whose cells draw and show a sum and a count, as a mean's do.
+- A cell is withheld if its noisy count is below the table's minimum, and shown if it equals it. In a sum or mean, that count leaves out anyone whose summed value is blank. A withheld cell keeps its place, its groups and its cost.
+- A table's ledger entry gives its minimum, and prints it after the cost.
 - A choice's groups are its cases in declared order, with false before true. If the field is optional in the loaded rows' type, a group for blanks comes last, and prints as `(blank)`.
 - Cuts must be finite and strictly rising, but may lie outside the bounds. A value is banded after it's clamped and rounded to a step, and one that equals a cut belongs above it.
 - Rounding to a float's step never takes a value below a cut. For a float that's declared or loaded as an `F32`, a cut of 24.9 also takes in the `F32` 24.9, which is a little less.
-- A query is refused first for too small a cost, then for going over budget, then for an unknown field to sum, and last for a bad grouping.
+- A query is refused first for too small a cost, then for going over budget, then for an unknown field to sum, then for a bad grouping, and last for a minimum below 1.
 - A field that the analyst left out can't group. Nor can a choice that the raw rows lack, or hold as another type, though they still load.
+- A raw choice has the same type if it differs only by `?` or by a `where`. Another variant with the same cases doesn't, and nor does a `distinct` one. A `where` on a choice removes none of its groups.
