@@ -16,7 +16,8 @@ pub type Query = count | sum(Text) | mean(Text)
 pub data Cell {
   // One for each of the table's groupings.
   groups: List<Group>,
-  value: F64,
+  // It's none if the cell is withheld, and then so are the sum and the count.
+  value: F64?,
   cost: Epsilon,
   // What the value was worked out from. A count has no sum, and a sum has no count.
   sum: Measurement?,
@@ -36,7 +37,8 @@ Table is Shown {
   fn text(self) -> Text {
     lines = @cells.map(cell => {
       groups = List.filled_by(cell.groups.size, at => "{@groupings[at].field} {cell.groups[at]}")
-      "{@query} for {groups.join(", ")}: {cell.value}"
+      shown = if cell.value is some(value) { "{value}" } else { "(withheld)" }
+      "{@query} for {groups.join(", ")}: {shown}"
     })
 
     lines.join("\n")
@@ -192,14 +194,15 @@ fn measure_cell(tally: Tally, query: Query, take groups: List<Group>, cost: Cost
 
 // Returns true if the cell divides its cost and works out its value as a plain release does.
 spec fn Cell.answers(self, query: Query, bounds: Bounds) -> Bool {
+  value = @value else return false
   match query {
     :count => @sum is none
       and @count is some(count)
       and count.cost == @cost
-      and identical(@value, count.value)
+      and identical(value, count.value)
     :sum(field) | :mean(field) => @sum is some(sum) and {
       statistic: Statistic = if query is :sum(_) { :sum } else { :mean }
-      plain = Release { statistic, field, value: @value, cost: @cost, sum, count: @count }
+      plain = Release { statistic, field, value, cost: @cost, sum, count: @count }
       plain.answers(statistic, field, @cost) and plain.has_right_value(bounds)
     }
   }

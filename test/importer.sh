@@ -73,7 +73,7 @@ write_program 'import ./forms { Adult, Worker }' \
   '  var adults = Dataset<Adult>.new([Adult {}], 1000)
   var workers = Dataset<Worker>.new([Worker {}], 1000)
   shifts = workers.tabulate(:count, [privacy.Grouping { field: "shift" }], 1000)
-  Console.print("{adults.count(1000).value} {shifts.cells.map(cell => cell.value)}")'
+  Console.print("{adults.count(1000).value} {shifts.cells.filter_map(cell => cell.value)}")'
 stet build src/main.stet --dev -o shifts
 test "$(./shifts)" = '1 [0, 1]'
 rm src/forms.stet

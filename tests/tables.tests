@@ -1,7 +1,7 @@
 // The cases that the owner gave for counts and tables.
 
 import clock { FakeRandom }
-import privacy { Dataset, Epsilon, Grouping, GroupingError, Measurement, Query, Table }
+import privacy { Cell, Dataset, Epsilon, Grouping, GroupingError, Measurement, Query, Table }
 import ./survey as elsewhere
 
 with Random = FakeRandom { seed: 7 }
@@ -42,7 +42,9 @@ fn nobody(budget: Epsilon = 10_000_000) -> Dataset<Person> {
 
 fn by(field: Str, cuts: [F64] = []) -> Grouping { Grouping { field, cuts } }
 
-fn values(answer: Table) -> List<F64> { answer.cells.map(cell => cell.value) }
+fn values(answer: Table) -> List<F64> { answer.cells.map(value_of) }
+
+fn value_of(cell: Cell) -> F64 { cell.value else panic("the cell isn't withheld") }
 
 test "a count and two tables of counts are charged once each" {
   var survey = five_people()
@@ -67,7 +69,7 @@ test "each cell of a sum has the whole cost" {
   expect values(sums) == [50.0, 100.0, 0.0]
   expect sums.query == :sum("hours") and sums.groupings == [by("region")] and sums.cost == million
   for cell in sums.cells {
-    expect cell.sum == Measurement { value: cell.value, sensitivity: 80.0, cost: million }
+    expect cell.sum == Measurement { value: value_of(cell), sensitivity: 80.0, cost: million }
     expect cell.cost == million and cell.count is none
   }
 }
@@ -185,6 +187,17 @@ test "a table prints a line for each cell" {
     mean of age for age 65 and over, smoker false: 120
     mean of age for age 65 and over, smoker true: 65
     mean of age for age 65 and over, smoker (blank): 0
+    """
+}
+
+test "a cell with no value prints as withheld, and a zero doesn't" {
+  var survey = five_people()
+  var counts = survey.tabulate(:count, [by("region")], million)
+  counts.cells[1] = Cell { ..counts.cells[1], value: none, count: none }
+  expect "{counts}" == """
+    count for region north: 3
+    count for region south: (withheld)
+    count for region east: 0
     """
 }
 
