@@ -25,8 +25,13 @@ claim never uses tally.unseal except [Tally.noisy_sum, Tally.noisy_count]
 claim never uses Columns.unseal except [Columns.count_by, Columns.sum_by]
 
 // A noisy figure only comes from a query that's charged for it.
-claim never uses Tally.noisy_sum except [Dataset.release, Dataset.tabulate]
-claim never uses Tally.noisy_count except [Dataset.release, Dataset.count, Dataset.tabulate]
+claim never uses Tally.noisy_sum except [Dataset.release, Dataset.tabulate_with_minimum]
+
+claim never uses Tally.noisy_count except [
+  Dataset.release,
+  Dataset.count,
+  Dataset.tabulate_with_minimum,
+]
 
 // An amount of privacy budget, in whole millionths. A smaller cost buys a noisier figure.
 pub type Epsilon = budget.Epsilon
@@ -77,7 +82,10 @@ Entry is Shown {
     match self {
       :release(release) => "{release}"
       :count(count) => "count: {count.value} (cost {count.cost})"
-      :table(answered) => "table of {answered.query} (cost {answered.cost})\n{answered}"
+      :table(answered) => {
+        minimum = if answered.minimum is some(people) { ", minimum {people}" } else { "" }
+        "table of {answered.query} (cost {answered.cost}{minimum})\n{answered}"
+      }
     }
   }
 }
@@ -353,8 +361,7 @@ fn measure(tally: Tally, statistic: Statistic, field: Str, cost: Cost) -> Releas
       Release { statistic, field, value: sum.value, cost, sum, count: none }
     }
     :mean => {
-      count = measure_count(tally, Cost.units(cost.units / 2))
-      sum = measure_sum(tally, cost - count.cost)
+      (sum, count) = measure_sum_and_count(tally, cost)
       value = mean_of(sum.value, count.value, tally.bounds)
       Release { statistic, field, value, cost, sum, count }
     }
@@ -373,6 +380,11 @@ fn mean_of(sum: F64, count: F64, bounds: Bounds) -> F64 {
   low = bounds.grid.to_number(F64(bounds.low))
   high = bounds.grid.to_number(F64(bounds.high))
   (sum / max(count, 1.0)).clamp(low, high)
+}
+
+fn measure_sum_and_count(tally: Tally, cost: Cost) -> (Measurement, Measurement) {
+  count = measure_count(tally, Cost.units(cost.units / 2))
+  (measure_sum(tally, cost - count.cost), count)
 }
 
 fn measure_count(tally: Tally, cost: Cost) -> Measurement {

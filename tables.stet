@@ -9,6 +9,9 @@ pub type Group = grouping.Group
 // It depends only on the groupings and the record's type, so it says nothing about the records.
 pub type GroupingError = grouping.GroupingError
 
+// It's a type of its own so that a table with no minimum can't fail with it.
+pub data MinimumTooSmall { minimum: Int }
+
 // A table's statistic, and the field that it's of.
 pub type Query = count | sum(Text) | mean(Text)
 
@@ -19,13 +22,26 @@ pub data Cell {
   // It's none if the cell is withheld, and then so are the sum and the count.
   value: F64?,
   cost: Epsilon,
-  // What the value was worked out from. A count has no sum, and a sum has no count.
+  // What the value was worked out from. A count has no sum, and a sum only has a count if the table
+  // has a minimum.
   sum: Measurement?,
   count: Measurement?,
 }
 
 // All of it is safe to publish.
-pub data Table { query: Query, groupings: List<Grouping>, cost: Epsilon, cells: List<Cell> }
+pub data Table {
+  query: Query,
+  groupings: List<Grouping>,
+  cost: Epsilon,
+  minimum: Int? = none,
+  cells: List<Cell>,
+}
+
+MinimumTooSmall is Shown {
+  fn text(self) -> Text {
+    "a table's minimum has to be at least 1, but this one is {@minimum}"
+  }
+}
 
 Query is Shown {
   fn text(self) -> Text {
@@ -54,7 +70,9 @@ fn Query.summed(self) -> (Statistic, Str)? {
   }
 }
 
-fn Query.least_cost(self) -> Cost {
+fn Query.least_cost(self, minimum: Int?) -> Cost {
+  // To be compared with a minimum, a sum needs a count too, as a mean does.
+  if self is :sum(_) and minimum is not none { return Statistic.mean.least_cost }
   if @summed() is some((statistic, _)) { statistic.least_cost } else { least_count_cost }
 }
 
@@ -85,6 +103,20 @@ pub fn Dataset.tabulate(edit self, query: Query, by: [Grouping], cost: Epsilon) 
     succeeds
   }
 
+  @tabulate_with_minimum(query, by, cost, none) catch MinimumTooSmall(_) {
+    panic("there's no minimum to refuse")
+  }
+}
+
+// Does the work of `tabulate`, and withholds each cell whose noisy count is below the minimum, if
+// there is one. A table of sums then splits its cost as a mean does, to pay for those counts.
+pub fn Dataset.tabulate_with_minimum(
+  edit self,
+  query: Query,
+  by: [Grouping],
+  cost: Epsilon,
+  minimum: Int?,
+) -> Table fails QueryError | GroupingError | MinimumTooSmall uses Random {
   // The cells are laid out for these groupings, and totaled from this dataset.
   claim before tally_cells(tallies, values, asked, layout) {
     identical(tallies, old @tallies)
@@ -95,7 +127,7 @@ pub fn Dataset.tabulate(edit self, query: Query, by: [Grouping], cost: Epsilon) 
 
   // Each cell is measured once, from its own tally and at the whole cost, and nothing else is.
   claim never uses noise.laplace except [measure_cell]
-  claim before measure_cell(tally, asked, _, paid) {
+  claim before measure_cell(tally, asked, _, paid, _) {
     last tally_cells(_, _, _, _) returned totals
       and identical(some(tally), totals.get(measure_cell.calls.size))
       and asked == query
@@ -108,14 +140,14 @@ pub fn Dataset.tabulate(edit self, query: Query, by: [Grouping], cost: Epsilon) 
     }
   }
 
-  reservation = reserve(edit @budget, cost, query.least_cost())
-  cells = answer_cells(@tallies, @keys, @columns, query, by, reservation) catch error {
+  reservation = reserve(edit @budget, cost, query.least_cost(minimum))
+  cells = answer_cells(@tallies, @keys, @columns, query, by, minimum, reservation) catch error {
     @budget.cancel(take reservation)
     fail error
   }
 
   @budget.commit(take reservation)
-  answered = Table { query, groupings: by, cost, cells }
+  answered = Table { query, groupings: by, cost, minimum, cells }
   @ledger.push(:table(answered))
   answered
 }
@@ -127,21 +159,25 @@ fn answer_cells(
   columns: Columns,
   query: Query,
   by: [Grouping],
+  minimum: Int?,
   reservation: Reservation,
-) -> List<Cell> fails QueryError | GroupingError {
-  proved require reservation.cost >= query.least_cost()
+) -> List<Cell> fails QueryError | GroupingError | MinimumTooSmall {
+  proved require reservation.cost >= query.least_cost(minimum)
 
   if query.summed() is some((_, field)) and not tallies.has(field) {
     fail QueryError.unknown_field(field)
   }
 
   layout = Layout.new(keys, by)
+  if minimum is some(people) and people < 1 { fail MinimumTooSmall { minimum: people } }
+
   totals = tally_cells(tallies, columns, query, layout)
   var cells = List<Cell>()
   for at, tally in totals {
     invariant cells.size == at and are_measured(cells, layout)
 
-    cells.push(measure_cell(tally, query, layout.groups_of(at), reservation.cost))
+    cell = measure_cell(tally, query, layout.groups_of(at), reservation.cost, minimum)
+    cells.push(withhold_if_small(cell, minimum))
   }
 
   cells
@@ -162,15 +198,21 @@ fn tally_cells(
   }
 }
 
-fn measure_cell(tally: Tally, query: Query, take groups: List<Group>, cost: Cost) -> Cell {
-  proved require cost >= query.least_cost()
+fn measure_cell(
+  tally: Tally,
+  query: Query,
+  take groups: List<Group>,
+  cost: Cost,
+  minimum: Int?,
+) -> Cell {
+  proved require cost >= query.least_cost(minimum)
   claim identical(result.groups, old groups) and result.cost == cost
 
   // It draws each figure once, from this tally, and those together use the cost.
   claim before Tally.noisy_sum(source, _) { identical(source, tally) }
   claim before Tally.noisy_count(source, _) { identical(source, tally) }
   claim Tally.noisy_sum.calls.size == if query is :count { 0 } else { 1 }
-  claim Tally.noisy_count.calls.size == if query is :sum(_) { 0 } else { 1 }
+  claim Tally.noisy_count.calls.size == if query is :sum(_) and minimum is none { 0 } else { 1 }
   claim result.answers(query, tally.bounds)
 
   claim every Tally.noisy_sum(_, paid) returned steps {
@@ -181,12 +223,27 @@ fn measure_cell(tally: Tally, query: Query, take groups: List<Group>, cost: Cost
     result.count is some(count) and count.shows_count(people, paid)
   }
 
-  if query.summed() is some((statistic, field)) {
+  if query is :sum(_) and minimum is not none {
+    (sum, count) = measure_sum_and_count(tally, cost)
+    Cell { groups, value: sum.value, cost, sum, count }
+  } else if query.summed() is some((statistic, field)) {
     Release { value, sum, count, .. } = measure(tally, statistic, field, cost)
     Cell { groups, value, cost, sum, count }
   } else {
     count = measure_count(tally, cost)
     Cell { groups, value: count.value, cost, sum: none, count }
+  }
+}
+
+// This goes by the noisy count, which has been paid for. The exact one would say for certain
+// whether a group has reached the minimum, and so whether one more person is in it.
+fn withhold_if_small(take cell: Cell, minimum: Int?) -> Cell {
+  people = minimum else return cell
+  count = cell.count else panic("with a minimum, every cell is counted")
+  if count.value < F64(people) {
+    Cell { ..cell, value: none, sum: none, count: none }
+  } else {
+    cell
   }
 }
 

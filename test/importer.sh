@@ -78,6 +78,16 @@ stet build src/main.stet --dev -o shifts
 test "$(./shifts)" = '1 [0, 1]'
 rm src/forms.stet
 
+# A table with no minimum has just two types of refusal, which a caller may list.
+write_program "$person
+fn by_age(edit survey: Dataset<Person>) -> privacy.Table
+    fails privacy.QueryError | privacy.GroupingError {
+  survey.tabulate(:count, [privacy.Grouping { field: \"age\", cuts: [18.0] }], 1)
+}" "$load
+  _ = by_age(edit survey)"
+stet build src/main.stet --dev -o ages
+./ages
+
 # A census of ten million people, in a record with private fields. The noise in the mean has a
 # scale of 0.00003, so it can't reach the first decimal place.
 write_program 'type Person { id: Int, age: Int where 0 <= it <= 120 }
