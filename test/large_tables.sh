@@ -1,6 +1,6 @@
 #!/bin/sh
-# Checks that a table of 1,000 cells over a million records takes a second at most, and that 100
-# grouping fields load as fast, for each value, as 10 do.
+# Checks that a table of 1,000 cells over a million records takes a second at most, with a minimum or
+# without, and that 100 grouping fields load as fast, for each value, as 10 do.
 set -e
 
 package=$PWD
@@ -63,6 +63,23 @@ fn time_to_tabulate(edit survey: Dataset<Person>, query: Query, by: [Grouping]) 
   best
 }
 
+// Nobody is 100 or over, so those cells are empty.
+fn time_to_withhold(edit survey: Dataset<Person>) -> Duration {
+  cuts = List.filled_by(9, at => 60.0 + F64(at) * 10.0)
+  by = [Grouping { field: "district" }, Grouping { field: "age", cuts }]
+  var best = 1h
+  for _ in 0..3 {
+    start = Clock.monotonic()
+    cells = survey.tabulate_with_minimum(:sum("hours"), by, 1_000_000, 10).cells
+    best = min(best, Clock.monotonic() - start)
+    if cells.size != 1000 or cells.count(cell => cell.value is none) != 500 {
+      panic("the table should have 1,000 cells, with half of them withheld")
+    }
+  }
+
+  best
+}
+
 fn bands(field: Str, count: Int) -> Grouping {
   Grouping { field, cuts: List.filled_by(count - 1, at => F64(at + 1) * 80.0 / F64(count)) }
 }
@@ -80,6 +97,7 @@ fn main() -> u8 {
     time_to_tabulate(edit survey, :count, [Grouping { field: "district" }, bands("age", 10)]),
     time_to_tabulate(edit survey, :mean("age"), [bands("hours", 1000)]),
     time_to_tabulate(edit survey, :mean("hours"), [bands("age", 25), bands("hours", 40)]),
+    time_to_withhold(edit survey),
   ]
 
   narrow = time_to_load(List.filled(100_000, Narrow {}))

@@ -2,7 +2,7 @@
 // ask for a plain release.
 
 import clock { FakeRandom }
-import privacy { Cell, Dataset, Group, Grouping, Query }
+import privacy { Cell, Dataset, Epsilon, Group, Grouping, Query }
 import ./survey { lavish }
 
 with Random = FakeRandom { seed: 7 }
@@ -79,16 +79,36 @@ fn plain_cell(rows: [Row], query: Query, groups: [Group]) -> Cell {
   Cell { groups, value: release.value, cost: release.cost, sum: release.sum, count: release.count }
 }
 
-fn plain_cells(rows: [Row], query: Query, first: By, second: By?) -> List<Cell> {
+fn model_cell(rows: [Row], query: Query, groups: [Group], minimum: Int?) -> Cell {
+  plain = plain_cell(rows, query, groups)
+  fewest = minimum else return plain
+  people = rows.count(row => row.level is not none or query is not :sum("level") | :mean("level"))
+  if people < fewest {
+    return Cell { groups, value: none, cost: lavish, sum: none, count: none }
+  }
+
+  // A sum then has the figures that a mean would.
+  :sum(field) = query else return plain
+  Cell { ..plain_cell(rows, :mean(field), groups), value: plain.value }
+}
+
+fn plain_cells(
+  rows: [Row],
+  query: Query,
+  first: By,
+  second: By?,
+  minimum: Int? = none,
+) -> List<Cell> {
   var cells = List<Cell>()
   for outer in first.groups() {
     people = rows.filter(row => first.has(outer, row))
     if second is some(by) {
       for inner in by.groups() {
-        cells.push(plain_cell(people.filter(row => by.has(inner, row)), query, [outer, inner]))
+        in_both = people.filter(row => by.has(inner, row))
+        cells.push(model_cell(in_both, query, [outer, inner], minimum))
       }
     } else {
-      cells.push(plain_cell(people, query, [outer]))
+      cells.push(model_cell(people, query, [outer], minimum))
     }
   }
 
@@ -106,6 +126,25 @@ test "each cell is a plain release of just its rows" (rows: List<Row>, first: By
   } else {
     cells = survey.tabulate(query, groupings, lavish).cells
     expect cells == plain_cells(rows, query, first, second)
+  }
+}
+
+test "a minimum withholds just the cells with too few people" (
+  rows: List<Row>,
+  first: By,
+  second: By?,
+) {
+  query = each(Query.count, Query.sum("level"), Query.mean("level"), Query.sum("change"))
+  minimum = each(1, 2, 5, Int.max_value())
+  var groupings = [first.grouping()].list()
+  if second is some(by) { groupings.push(by.grouping()) }
+
+  var survey = Dataset<Person>.from_raw(rows, lavish)
+  if groupings.size == 2 and groupings[0].field == groupings[1].field {
+    expect survey.tabulate_with_minimum(query, groupings, lavish, minimum) fails :repeated(_)
+  } else {
+    cells = survey.tabulate_with_minimum(query, groupings, lavish, minimum).cells
+    expect cells == plain_cells(rows, query, first, second, minimum) and survey.spent() == lavish
   }
 }
 
@@ -127,4 +166,31 @@ test "every figure of a mean gets the noise that half of the whole cost buys, an
       expect (draws.sum(noise => noise[one] * noise[other]) / 10_000.0).abs() < 0.1
     }
   }
+}
+
+// Returns the cell of a group of this size from each of 10,000 tables with a minimum of 10.
+fn many_cells(people: Size, query: Query, cost: Epsilon) -> List<Cell> {
+  rows = List.filled(people, Row { region: none, smoker: false, level: 0, change: 0 })
+  var survey = Dataset<Person>.from_raw(rows, lavish)
+  List.filled_by(10_000, _ => {
+    survey.tabulate_with_minimum(query, [By.smoker.grouping()], cost, 10).cells[0]
+  })
+}
+
+// By the exact count, nine people would never be shown and ten always would, which would give the
+// tenth away. README.md quotes these chances.
+test "a cell is shown as often as noise takes its count to the minimum" {
+  query = each(Query.count, Query.sum("level"), Query.mean("level"))
+  (people, chance) = each((0, 0.046), (9, 0.438), (10, 0.562), (20, 0.964))
+
+  // Each query's count gets 0.25.
+  cells = many_cells(people, query, if query is :count { 0.25 } else { 0.5 })
+  shown = cells.filter(cell => cell.value is not none)
+  expect (F64(shown.size) / 10_000.0 - chance).abs() < 0.015
+  expect shown.all(cell => cell.count is some(count) and count.value >= 10.0)
+}
+
+test "with a minimum, a sum gets the noise that half of the cost buys" {
+  sums = many_cells(1000, :sum("level"), 0.1).filter_map(cell => cell.value)
+  expect 0.96 < sums.sum(sum => sum.abs()) / 10_000.0 / (4.0 / 0.05) < 1.04
 }
