@@ -90,6 +90,10 @@ pub fn Dataset.tabulate(edit self, query: Query, by: [Grouping], cost: Epsilon) 
     result.query == query and identical(result.groupings, by) and result.cost == cost
   }
 
+  claim if succeeds {
+    result.minimum is none and every cell in result.cells { cell.value is not none }
+  }
+
   // A refusal depends only on the query, the budget and the record's type.
   claim if cost.units < figures {
     fails QueryError(:cost_too_small(least)) and least.units == figures
@@ -117,6 +121,41 @@ pub fn Dataset.tabulate_with_minimum(
   cost: Epsilon,
   minimum: Int?,
 ) -> Table fails QueryError | GroupingError | MinimumTooSmall uses Random {
+  spec figures = if query is :mean(_) or query is :sum(_) and minimum is not none { 2 } else { 1 }
+
+  claim if fails { identical(self, old self) }
+  claim if fails { noise.laplace never called }
+  claim if succeeds {
+    @spent() == old @spent() + cost and identical(@ledger, old @ledger + [Entry.table(result)])
+  }
+
+  claim if succeeds {
+    result.query == query
+      and identical(result.groupings, by)
+      and result.cost == cost
+      and result.minimum == minimum
+  }
+
+  // It's refused as `tabulate` is, and only after that for its minimum.
+  claim if cost.units < figures {
+    fails QueryError(:cost_too_small(least)) and least.units == figures
+  } else if cost > (old self).remaining() {
+    fails QueryError(:over_budget(asked, left)) and asked == cost and left == (old self).remaining()
+  } else if query is :sum(field) | :mean(field) and not (old @tallies).has(field) {
+    fails QueryError(:unknown_field(name)) and name == field
+  } else if not are_valid(by, old @keys) {
+    fails GroupingError(problem) and Layout.new(old @keys, by) fails problem
+  } else if minimum is some(people) and people <= 0 {
+    fails MinimumTooSmall(refusal) and refusal.minimum == people
+  } else {
+    succeeds
+  }
+
+  // Readers get no figure from a withheld cell, and no value beside a count that's too small.
+  claim if succeeds {
+    every cell in result.cells { cell.is_fit_to_publish(minimum) }
+  }
+
   // The cells are laid out for these groupings, and totaled from this dataset.
   claim before tally_cells(tallies, values, asked, layout) {
     identical(tallies, old @tallies)
@@ -127,16 +166,17 @@ pub fn Dataset.tabulate_with_minimum(
 
   // Each cell is measured once, from its own tally and at the whole cost, and nothing else is.
   claim never uses noise.laplace except [measure_cell]
-  claim before measure_cell(tally, asked, _, paid, _) {
+  claim before measure_cell(tally, asked, _, paid, fewest) {
     last tally_cells(_, _, _, _) returned totals
       and identical(some(tally), totals.get(measure_cell.calls.size))
       and asked == query
       and paid == cost
+      and fewest == minimum
   }
 
   claim if succeeds {
     tally_cells.calls.size == 1 and every tally_cells(_, _, _, layout) returned totals {
-      result.cells.size == totals.size and are_measured(result.cells, layout)
+      result.cells.size == totals.size and are_measured(result.cells, layout, minimum)
     }
   }
 
@@ -174,7 +214,8 @@ fn answer_cells(
   totals = tally_cells(tallies, columns, query, layout)
   var cells = List<Cell>()
   for at, tally in totals {
-    invariant cells.size == at and are_measured(cells, layout)
+    invariant cells.size == at and are_measured(cells, layout, minimum)
+    invariant every cell in cells { cell.is_fit_to_publish(minimum) }
 
     cell = measure_cell(tally, query, layout.groups_of(at), reservation.cost, minimum)
     cells.push(withhold_if_small(cell, minimum))
@@ -213,7 +254,7 @@ fn measure_cell(
   claim before Tally.noisy_count(source, _) { identical(source, tally) }
   claim Tally.noisy_sum.calls.size == if query is :count { 0 } else { 1 }
   claim Tally.noisy_count.calls.size == if query is :sum(_) and minimum is none { 0 } else { 1 }
-  claim result.answers(query, tally.bounds)
+  claim result.answers(query, tally.bounds, minimum)
 
   claim every Tally.noisy_sum(_, paid) returned steps {
     result.sum is some(sum) and sum.shows_sum(steps, tally.bounds, paid)
@@ -249,14 +290,19 @@ fn withhold_if_small(take cell: Cell, minimum: Int?) -> Cell {
 
 // The rest of this file is only for claims.
 
-// Returns true if the cell divides its cost and works out its value as a plain release does.
-spec fn Cell.answers(self, query: Query, bounds: Bounds) -> Bool {
+// Returns true if the cell divides its cost and works out its value as a plain release does. With
+// a minimum, a sum divides its cost as a mean does.
+spec fn Cell.answers(self, query: Query, bounds: Bounds, minimum: Int?) -> Bool {
   value = @value else return false
   match query {
     :count => @sum is none
       and @count is some(count)
       and count.cost == @cost
       and identical(value, count.value)
+    :sum(field) if minimum is not none => @sum is some(sum) and identical(value, sum.value) and {
+      plain = Release { statistic: :mean, field, value, cost: @cost, sum, count: @count }
+      plain.answers(:mean, field, @cost)
+    }
     :sum(field) | :mean(field) => @sum is some(sum) and {
       statistic: Statistic = if query is :sum(_) { :sum } else { :mean }
       plain = Release { statistic, field, value, cost: @cost, sum, count: @count }
@@ -265,11 +311,31 @@ spec fn Cell.answers(self, query: Query, bounds: Bounds) -> Bool {
   }
 }
 
-// Returns true if the calls of `measure_cell` gave just these cells, which are in the layout's
-// order.
-spec fn are_measured(cells: [Cell], layout: Layout) -> Bool {
+spec fn Cell.is_fit_to_publish(self, minimum: Int?) -> Bool {
+  if @value is none {
+    minimum is not none and @sum is none and @count is none
+  } else if minimum is some(people) {
+    @count is some(count) and not count.value < F64(people)
+  }
+}
+
+// Returns true if this is the cell that was measured, less its figures if its noisy count was below
+// the minimum. Nothing else about the records comes into it.
+spec fn Cell.is_published_from(self, measured: Cell, minimum: Int?) -> Bool {
+  if minimum is some(people) and measured.count is some(count) and count.value < F64(people) {
+    @value is none and identical(@groups, measured.groups) and @cost == measured.cost
+  } else {
+    identical(self, measured)
+  }
+}
+
+// Returns true if the calls of `measure_cell` gave just these cells, apart from what's withheld,
+// and they're in the layout's order.
+spec fn are_measured(cells: [Cell], layout: Layout, minimum: Int?) -> Bool {
   cells.size == measure_cell.calls.size and every at, cell in cells {
-    identical(measure_cell.calls[at].result, some(cell)) and layout.is_cell(at, cell.groups)
+    measure_cell.calls[at].result is some(measured)
+      and cell.is_published_from(measured, minimum)
+      and layout.is_cell(at, cell.groups)
   }
 }
 
