@@ -39,6 +39,7 @@ demo/main.stet is a longer example, with outliers and blank answers. Build it wi
 | `release(statistic, field, cost)` | Either of those, chosen at run time |
 | `count(cost)` | Releases the number of records, with noise of scale 1 / cost |
 | `tabulate(query, by, cost)` | Releases a table of `:count`, `:sum(field)` or `:mean(field)`, by one grouping or two |
+| `tabulate_with_minimum(query, by, cost, minimum)` | The same, with its small cells withheld |
 | `ledger` | Lists each answer in order, as a `:release`, a `:count` or a `:table`. Each has a `cost()` |
 | `total()`, `spent()`, `remaining()` | Show the budget |
 
@@ -72,9 +73,9 @@ mean of hours for region south, age 18 to under 65: 37.635214827295705
 mean of hours for region south, age 65 and over: 37.798122065727696
 ```
 
-A table has its `query`, `groupings`, `cost` and `cells`. There's a cell for every group or pair,
-even an empty one. It has its `groups`, and the `value`, `cost`, `sum` and `count` that a plain
-release would show for just those people.
+A table has its `query`, `groupings`, `cost`, `minimum` and `cells`. There's a cell for every group
+or pair, even an empty one. It has its `groups`, and the `value`, `cost`, `sum` and `count` that a
+plain release would show for just those people. The `value` is none only if the cell is withheld.
 
 | A field to group by | Its groups |
 |-|-|
@@ -82,16 +83,49 @@ release would show for just those people.
 | A number, with cuts that are finite and strictly rising | A `:band(from, below)` on each side of each cut. A value that equals a cut belongs above it |
 | Either of those, if it's optional in the rows that were loaded | The same, and then `:blank` |
 
-With `from_raw`, a choice can only group if the rows have a field of the same name and type. After
-the three refusals above, a table fails with a `GroupingError` that says what's wrong with a
-grouping. For tables, a dataset keeps about 9 bytes for each value of each field that can group.
+With `from_raw`, a choice can only group if the rows have a field of the same name and type, apart
+from any `?` or `where`. After the three refusals above, a table fails with a `GroupingError` that
+says what's wrong with a grouping. For tables, a dataset keeps about 9 bytes for each value of each
+field that can group.
+
+### Withholding small cells
+Give a table a minimum to withhold each cell whose count of people is below it. In a sum or mean,
+someone whose summed value is blank doesn't count. Nobody in the survey above is over 98:
+
+```stet
+ages = [Grouping { field: "age", cuts: [65.0, 100.0] }]
+Console.print("{survey.tabulate_with_minimum(:mean("hours"), ages, cost: 0.5, minimum: 10)}")
+```
+
+```
+mean of hours for age under 65: 37.98970321017565
+mean of hours for age 65 to under 100: 38.83402985074627
+mean of hours for age 100 and over: (withheld)
+```
+
+A withheld cell keeps its place, `groups` and `cost`, but its `value`, `sum` and `count` are none,
+in the ledger too. The table is charged once, however many cells are withheld. After every other
+refusal, a minimum below 1 fails with `MinimumTooSmall`.
+
+**The count that's compared is the noisy one,** since the exact one would give people away. So a
+small group is sometimes shown, and a larger one withheld. In the table above, a cell of nobody is
+shown 5% of the time, one of 9 people 44%, one of 10 people 56% and one of 20 people 96%. To show
+small groups less often, raise the minimum or the cost. Here, each 10 that's added to the minimum
+makes an empty cell about 12 times less likely to be shown.
+
+**With a minimum, a table of sums splits its cost as a mean does,** to pay for those counts. Its
+sums then have twice the noise, each cell that's shown has its count too, and the table has to cost
+at least two millionths.
 
 ## Declaring a record
 A numeric field is an integer, a float or a Decimal, or an optional of one. Write its bounds as
 plain comparisons with constants, in a `where` on the field, its type or the record. If either bound
 is missing, your program doesn't build, and the error names the field. A choice needs no bounds, and
-other fields are ignored. To leave out a field such as an id, or to use a record with private fields
-or a private variant, write `pub Response is privacy.Record { may read; skip id }`.
+other fields are ignored.
+
+If a record or a raw row has private fields, or is loaded from another module and has a choice whose
+variant is private, write `pub Response is privacy.Record { may read }` in its own module. To leave
+out a field such as an id, write `pub Response is privacy.Record { may read; skip id }`.
 
 ## What you have to see to
 - Give it one record for each person.
@@ -108,8 +142,8 @@ Each proof is about calls that return. Those about a Dataset hold for any record
 - Spending never exceeds the total, and always equals the sum of the costs in the ledger. No method
   changes the total, or an entry that's already in the ledger.
 - A query is answered exactly when its cost is within what remains and at least a millionth (two for
-  a mean), any field to sum is known, and any groupings are valid. It then spends that cost once,
-  and is one more entry in the ledger.
+  a mean, or for sums with a minimum), any field to sum is known, any groupings are valid, and any
+  minimum is at least 1. It then spends that cost once, and is one more entry in the ledger.
 - A query that's refused changes nothing and draws no noise. The refusal depends only on what was
   asked for, what remains and the types of the record and the rows.
 
@@ -151,7 +185,11 @@ Each proof is about calls that return. Those about a Dataset hold for any record
 - If two lists of rows load, and one has a row more, only that row's cell differs, by at most the
   sensitivity in its sum and one in its count.
 - Each figure of each cell gets one new draw of noise. A cell's draws together use the table's cost,
-  and it's split, shown and made into a value as in a plain release.
+  and it's split, shown and made into a value as in a plain release. With a minimum, a sum's cost is
+  split as a mean's is.
+- A cell is withheld exactly when its table has a minimum and its noisy count is below that. It then
+  has no value, sum or count, and any other cell shows the figures that were drawn for it. The
+  ledger's entry has the same minimum and cells as the answer. Printing them is only tested.
 
 ## What the compiler checks
 - The exact figures are sealed in core/tally.stet. The function that unseals them is reached only to
@@ -174,6 +212,7 @@ Each proof is about calls that return. Those about a Dataset hold for any record
 - That the noise has the Laplace distribution, and so the privacy guarantee as a whole.
 - That loading takes time in proportion to the number of values, and that a table of 1,000 cells
   over a million records takes under a second (about 0.1 s).
+- How often a cell of a given size is withheld.
 - Which row and field a `:not_a_number` names, which problem a `GroupingError` names, and the text
   of a release, a table or a refusal.
 
