@@ -107,6 +107,12 @@ pub fn Dataset.tabulate(edit self, query: Query, by: [Grouping], cost: Epsilon) 
     succeeds
   }
 
+  // The answer is passed on untouched, so the claims below about its cells hold here too.
+  claim if succeeds {
+    last Dataset.tabulate_with_minimum(_, _, _, _, _) returned answered
+      and identical(result, answered)
+  }
+
   @tabulate_with_minimum(query, by, cost, none) catch MinimumTooSmall(_) {
     panic("there's no minimum to refuse")
   }
