@@ -136,7 +136,12 @@ out a field such as an id, write `pub Response is privacy.Record { may read; ski
   records.
 
 ## What's proved
-Each proof is about calls that return. Those about a Dataset hold for any record type.
+The privacy guarantee as a whole isn't proved, since it's only tested that the noise has the Laplace
+distribution. The rules below are proved for any record type, unless they name one. They don't rule
+out a panic, or a call that never ends.
+
+Sums and noise are kept in whole *steps*, such as hundredths for a `Decimal(2)`, and the proofs are
+about those. Turning a value into steps, and steps into the figure that you see, is only tested.
 
 **The budget**
 - Spending never exceeds the total, and always equals the sum of the costs in the ledger. No method
@@ -149,20 +154,20 @@ Each proof is about calls that return. Those about a Dataset hold for any record
 
 **From rows to totals**
 - Loading succeeds unless the budget is negative or a field's value is NaN.
-- Each field's sum and count take in each row's value of that field exactly once, clamped into the
-  bounds that were read for it. The sensitivity is never below the largest magnitude within those
-  bounds.
-- So if two lists of rows load, and one has a row more, their sums differ by at most the sensitivity
-  and their counts, including the head count, by at most one. They have the same fields and bounds.
+- Each value that isn't blank goes into its field's sum and count exactly once, rounded to a step
+  and clamped into the bounds that were read for the field. The sensitivity is never below the
+  largest magnitude within those bounds.
+- So adding or removing one row changes each sum by at most its sensitivity, and each count by at
+  most one. It changes no field's bounds.
 - A field is read as its own value, to the precision of an F64. This is proved for one record, which
   has a field of each numeric type, a Bool and a variant (core/every_kind.stet). For other records
   it's only tested.
-- Given the ranges in a field's `where`, bounds are only found if there's a lower and an upper end.
-  An integer's or a Decimal's bounds then hold just the values that all those ranges allow, taking
-  each bound at the digits that Stet gives for it. Of the Decimals, this is proved for `Decimal(2)`.
-- A field that's bounded only by literals gets no more sensitivity than it needs: it's the magnitude
-  of one of the bounds that its values are clamped to. This too is proved for `Decimal(2)`, and for
-  integers and floats. Telling a literal from a constant in a `where` is only tested.
+- A field only gets bounds if the ranges that were found in its `where` have a lower and an upper
+  end. An integer's or a Decimal's bounds then hold just the values that all those ranges allow,
+  with a named constant taken to about 16 digits. A condition that isn't a plain range is ignored.
+- If a field's bounds are written as numbers, and not as named constants, its sensitivity is no
+  larger than a clamped value can be. Telling a number from a constant is only tested.
+- Among Decimals, the two rules just above are proved only for `Decimal(2)`.
 
 **From totals to a release**
 - Each noisy sum or count is the exact one plus one new draw of noise, which is asked for with that
@@ -172,24 +177,27 @@ Each proof is about calls that return. Those about a Dataset hold for any record
 - A mean is the noisy sum over the noisy count, or over 1 if that's more, clamped into the bounds.
   This assumes that the bounds are still in order as F64s and that the quotient isn't NaN, which are
   only tested.
-- The noise keeps growing until a random draw stops it, so it has no cap. Once it's drawn, only a
-  zero is thrown away, and its sign is one toss of a fair coin. This doesn't say how likely each
-  size is.
+- The noise has no cap, and its sign is one toss of a fair coin. Once its size is drawn, it's only
+  drawn again if it's zero.
 
 **Tables**
 - Given the groups of each field's type, a table has a cell for every group or pair, in order. Which
   cells it has doesn't depend on the rows.
-- A cell's exact figures take in just the rows that are placed in it, each once. A row is placed by
-  its own values, in a cell that names its case, its band or its blank. Working out the number
-  that's compared with the cuts is only tested.
-- If two lists of rows load, and one has a row more, only that row's cell differs, by at most the
-  sensitivity in its sum and one in its count.
-- Each figure of each cell gets one new draw of noise. A cell's draws together use the table's cost,
-  and it's split, shown and made into a value as in a plain release. With a minimum, a sum's cost is
-  split as a mean's is.
-- A cell is withheld exactly when its table has a minimum and its noisy count is below that. It then
-  has no value, sum or count, and any other cell shows the figures that were drawn for it. The
-  ledger's entry has the same minimum and cells as the answer. Printing them is only tested.
+- A cell's exact figures take in just the rows that are placed in it, each once.
+- A row is placed by its own values, in a cell that names its case, its band or its blank. The band
+  goes by the value after it's clamped and rounded, and that part is only tested. If the field is
+  declared or loaded as an `F32`, a value just under a cut may count above it, as 40 does for a cut
+  at 40.000001.
+- Adding or removing one row changes only that row's cell, by at most the sensitivity in its sum and
+  one in its count.
+- Each figure of each cell gets one new draw of noise, and a cell's draws together use the table's
+  cost. Its value is worked out as in a plain release. With a minimum, a sum's cost is split as a
+  mean's is.
+- A cell is withheld exactly when its table has a minimum and its *noisy* count is below that, so a
+  group that's really smaller may still be shown.
+- A withheld cell has no value, sum or count, and any other cell shows the figures that were drawn
+  for it. The ledger's entry has the same minimum and cells as the answer. Printing them is only
+  tested.
 
 ## What the compiler checks
 - The exact figures are sealed in core/tally.stet. The function that unseals them is reached only to
@@ -199,17 +207,17 @@ Each proof is about calls that return. Those about a Dataset hold for any record
 - A Dataset can't be copied or printed, and the package never provides a `Random` of its own.
 
 ## What's only tested
+Besides the shape of the noise, and converting to and from steps:
 - Finding a type's numeric fields and the ranges in their `where`, reading the numbers in those, and
   stopping the build for a field that lacks a bound. Also that valid bounds are accepted.
 - Finding a type's choices and their cases, whether a field is optional, and whether a raw field has
   a choice's type.
 - Clamping and rounding a value before it's banded, so that one which equals a cut is above it.
+  REVIEWS.md has two rare cases where a value lands in the wrong band.
 - Working out a float's bounds from its ranges.
 - That the sensitivity of a float or a Decimal covers a constant whose digits aren't its exact value,
   and is little more than it needs to be. NOTES.md says how clamping treats such a constant.
-- Converting between numbers and whole steps, which both clamping and a release's figures rely on,
-  and that a value too large for an Int goes to the *nearer* bound.
-- That the noise has the Laplace distribution, and so the privacy guarantee as a whole.
+- That a value too large for an Int goes to the *nearer* bound.
 - That loading takes time in proportion to the number of values, and that a table of 1,000 cells
   over a million records takes under a second (about 0.1 s).
 - How often a cell of a given size is withheld.
