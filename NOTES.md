@@ -1,8 +1,7 @@
 # Notes
 
 ## Open questions
-- **Is a cell's "count of people" its noisy count?** We assume so. Withholding by the exact count would give it away: with a minimum of 1, it would say for certain whether anyone is in a group, however little was paid. That breaks rules 4 and 9, so we kept them. The price is that a group below the minimum is sometimes shown, even an empty one, and a group above it is sometimes withheld. README.md says how often.
-- **May a minimum make a table of sums noisier?** It needs a noisy count of each cell, and the table is charged only once. So we assume that it splits its cost as a mean does. That doubles the noise in each sum, and the table has to cost at least two millionths.
+None.
 
 ## Rules that must always hold
 1. A numeric field that lacks a lower or an upper bound is refused before any query runs.
