@@ -16,6 +16,9 @@ pub type Savings = Usd where -5000 <= it <= 1000
 // At this cost, the noise is too small to see.
 pub const lavish: Epsilon = 1_000_000_000
 
+// The cost in the owner's cases. It leaves no noise in a count, and little in a sum.
+pub const million: Epsilon = 1_000_000
+
 pub fn three_people(budget: Epsilon) -> Dataset<Response> {
   responses = [
     Response { name: "Ann", age: 30, hours: 37.5, savings: 19.99 },
