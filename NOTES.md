@@ -1,7 +1,7 @@
 # Notes
 
 ## Open questions
-None.
+- **Does a `claim` below a record count as a limit?** We assume that a limit is written in a `where`, as a bound is. Stet only shows the package a record's claims if some format can build that record, as with `is Json`. A claim that may be a limit then stops the build, but otherwise it can't be seen, and so is ignored.
 
 ## Rules that must always hold
 1. A numeric field that lacks a lower or an upper bound is refused before any query runs.
@@ -16,16 +16,17 @@ None.
 10. A table spends its cost exactly once, however many cells are withheld, or nothing if it's refused.
 11. Nothing that a dataset keeps of the records can be read.
 12. A withheld cell shows no figure, whether it's read from the answer, printed, or found in the ledger.
+13. A limit on a numeric field is obeyed, or the program doesn't build.
 
 ## Other rules
 - Taking part is itself a secret, so one person's effect is that of adding or removing a record. Changing a person's answers counts as a removal and an addition, so it's protected at twice the cost.
 - Each person has one record. The package can't tell, and someone with k records is protected at k times the cost.
 - Costs compose by plain addition (pure epsilon-differential privacy). Repeating a query costs again, and gets new noise.
 - Only bounds that are written in a `where` count, so a `u8` still needs `0 <= it`. The limits of a `Size` or a `SafeInt` don't count either, except that a `Size` starts at 0. If several limit one side, the tightest wins, and an open bound stops at the last step (see below) that it allows.
-- Only a plain range is a bound. `type Child = Person where it.age <= 17` and `0 <= it <= 17 and it != 9` are ignored, so raw values are clamped into the plain bounds alone, and the noise is scaled to those.
+- A limit that can't be read is refused even if another bound is tighter, and before a missing bound is.
 - A constant counts at its digits, of which Stet gives about 16. So an `F64` that's limited by the `F32` 0.1 is clamped to 0.1, though the real bound is 0.10000000149.
 - If a condition names a constant, the sensitivity covers every value that its bounds' digits may stand for. So an `F64` that's limited by a constant of 99.9 gets 99.9000015, in case that's an `F32`. A condition with only literals, and a bound that's an integer, get no more than they need.
-- A type is also refused if it's a tuple, if a field's bounds allow no value, or if a bound is infinite or more than 2^63 - 1 steps from zero.
+- A type is also refused if it's a tuple, if it only holds a record (as a Box or a `distinct` type does), if a field's bounds allow no value, or if a bound is infinite or more than 2^63 - 1 steps from zero.
 - Values and noise are whole numbers of steps (the discrete Laplace distribution), since floating-point noise leaks. A step is 1 for an integer, the last place for a Decimal, and the last binary digit of the larger bound for a float.
 - Values are read and released as F64s, so they keep about 16 digits. Float bounds near 1e308 are accepted, but a sum beyond 1.8e308 is infinite, and its mean is then the nearer bound.
 - A raw value is rounded to the nearest step. An infinity is clamped, and a NaN fails the load.

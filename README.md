@@ -118,10 +118,30 @@ sums then have twice the noise, each cell that's shown has its count too, and th
 at least two millionths.
 
 ## Declaring a record
-A numeric field is an integer, a float or a Decimal, or an optional of one. Write its bounds as
-plain comparisons with constants, in a `where` on the field, its type or the record. If either bound
-is missing, your program doesn't build, and the error names the field. A choice needs no bounds, and
-other fields are ignored.
+A numeric field is an integer, a float or a Decimal, or an optional of one. Write its bounds in a
+`where` on the field, its type or the record. If either bound is missing, your program doesn't
+build, and the error names the field. A choice needs no bounds, and other fields are ignored.
+
+A *limit* compares a numeric field, by `<`, `<=`, `>` or `>=`, with something that names no field.
+Each limit is obeyed, or else it's refused: the build stops, and the error names the field, quotes
+the condition and says how to write it.
+
+| A condition | Such as | Is |
+|-|-|-|
+| Only compares one field with numbers, or with constants that are set to numbers | `0 <= it < 120`, `it >= 0 and it <= 120`, or `it <= cap` with `const cap: Usd = 500` | obeyed |
+| Is one of several like that, with commas between them | `age <= 17, hours <= 20` | obeyed |
+| Has a limit that Stet doesn't work out for the package | `it <= Usd(500)`, `const cap = Usd(500)`, `const cap = full_time`, a function's result, or `-cap` for a Decimal | refused |
+| Joins a limit to another condition, or has two on one side that aren't both whole numbers | `age <= 17 and hours <= 20`, `it <= 17 and it != 9`, `0 <= hours <= age` | refused |
+| Is a limit on a type that narrows the record | `type Child = Person where it.age <= 17` | refused |
+| Can't be read, and may be a limit | `it.abs() <= 5`, `it % 5 == 0`, `it <= 10 or it == 999`, `fits(age, hours)`, an `if` or a `match` | refused |
+| Compares fields with each other | `hours <= age`, `paid + unpaid <= 168` | ignored |
+| Only rules out one value | `age != 99`, `hours is not none`, `not it.is_nan()` | ignored |
+| Has an `or` with a part that doesn't limit the field | `not smokes or age <= 50` | ignored |
+| Is on the raw rows, or on a field that's left out or isn't numeric | `name.size <= 9` | ignored |
+
+A condition that's ignored changes neither the clamping nor the noise. If one that's refused isn't
+meant as a limit, move it to the raw rows' type. Don't write a limit as a `claim`, which the package
+usually can't see.
 
 If a record or a raw row has private fields, or is loaded from another module and has a choice whose
 variant is private, write `pub Response is privacy.Record { may read }` in its own module. To leave
@@ -164,7 +184,7 @@ about those. Turning a value into steps, and steps into the figure that you see,
   it's only tested.
 - A field only gets bounds if the ranges that were found in its `where` have a lower and an upper
   end. An integer's or a Decimal's bounds then hold just the values that all those ranges allow,
-  with a named constant taken to about 16 digits. A condition that isn't a plain range is ignored.
+  with a named constant taken to about 16 digits.
 - If a field's bounds are written as numbers, and not as named constants, its sensitivity is no
   larger than a clamped value can be. Telling a number from a constant is only tested.
 - Among Decimals, the two rules just above are proved only for `Decimal(2)`.
@@ -210,6 +230,7 @@ about those. Turning a value into steps, and steps into the figure that you see,
 Besides the shape of the noise, and converting to and from steps:
 - Finding a type's numeric fields and the ranges in their `where`, reading the numbers in those, and
   stopping the build for a field that lacks a bound. Also that valid bounds are accepted.
+- That each limit is obeyed or refused, and which other conditions are ignored.
 - Finding a type's choices and their cases, whether a field is optional, and whether a raw field has
   a choice's type.
 - Clamping and rounding a value before it's banded, so that one which equals a cut is above it.

@@ -2,8 +2,9 @@
 
 part every_kind
 
-import type_parts { Refused }
+import type_parts { Refused, Rule }
 import ./bounds { Bounds }
+import ./limits { unread_limits }
 import ./ranges { ranges_on }
 import ./value { Form, Value, is_numeric }
 
@@ -18,8 +19,9 @@ pub type Kind =
   | not_in_rows  // A choice that the raw rows lack, or hold as another type.
 
 pub trait Record reads {
-  // Lists the numeric fields, and refuses the type if one of them isn't bounded.
-  fields() -> List<Field> fails Refused
+  // Lists the numeric fields, and refuses the type if one of them isn't bounded, or may have a
+  // limit that can't be read. `narrowing` has the conditions of the types that narrow this one.
+  fields_under(narrowing: [Rule]) -> List<Field> fails Refused
 
   // Describes every field that isn't skipped, by its name.
   forms() -> Map<Text, Form>
@@ -34,17 +36,34 @@ pub trait Record reads {
   number_at(self, position: Int) -> F64?
 }
 
+pub fn Record.fields() -> List<Field> fails Refused { Self.fields_under([]) }
+
 // Returns the number in the field with this name, if it has one. Code looks the name up just once.
 pub spec fn Record.number(self, name: Str) -> F64? { @number_at(try Self.position_of(name)) }
 
 every record of Value is Record {
-  fn fields() -> List<Field> fails Refused {
+  fn fields_under(narrowing: [Rule]) -> List<Field> fails Refused {
     if Self.facts.is_tuple {
       fail Refused { message: "A tuple has no field names to query by." }
     }
 
+    var names = Set<Text>()
+    for part in Self { names.add(part.name) }
+    for name in Self.facts.skipped { names.add(name) }
+    unread =
+      unread_limits(Self.facts.rules, :record(names)) + unread_limits(narrowing, :narrowed(names))
+
     var found = List<Field>()
     for part<F> in Self {
+      if not is_numeric<F>() { continue }
+
+      limits = F.unread_limits(part.name) + unread.filter(limit => limit.field == part.name)
+      if limits.first() is some(limit) {
+        problem = "may be limited by `{limit.condition}`, which can't be read"
+        message = "{Self.facts.name}.{part.name} {problem}. {limit_advice}"
+        fail Refused { message, at: part.place }
+      }
+
       declared = F.bounds(ranges_on(part.name, Self.facts.rules)) catch problem {
         message = "{Self.facts.name}.{part.name} {problem.explanation}. {advice}"
         fail Refused { message, at: part.place }
@@ -85,6 +104,42 @@ every record of Value is Record {
     }
   }
 }
+
+// Without this, a type that narrows a record would pass for that record, with its `where` unseen.
+every wrapper of Record is Record {
+  fn fields_under(narrowing: [Rule]) -> List<Field> fails Refused {
+    for _<Inner> in Self {
+      if not Self.facts.rules.is_empty() { return Inner.fields_under(narrowing + Self.facts.rules) }
+    }
+
+    fail Refused { message: "{Self.facts.name} only holds a record. Use that record's own type." }
+  }
+
+  fn forms() -> Map<Text, Form> {
+    for _<Inner> in Self { return Inner.forms() }
+    Map()
+  }
+
+  fn check_has_number(name: Str) fails Refused {
+    for _<Inner> in Self { Inner.check_has_number(name) }
+  }
+
+  fn position_of(name: Str) -> Int? {
+    for _<Inner> in Self { return Inner.position_of(name) }
+    none
+  }
+
+  fn number_at(self, position: Int) -> F64? {
+    for part in Self { return self[part].number_at(position) }
+    none
+  }
+}
+
+const limit_advice = "Write a limit as a comparison of the field with a number, as in "
+  + "`where 0 <= it <= 500`, or with a constant that's set to one, as in `const cap: Usd = 500`. "
+  + "Put it on the field, its type or the record, and not on a type that narrows the record. "
+  + "Separate it from other conditions with a comma, and not with `and`. "
+  + "If this condition isn't a limit, move it to the raw rows' type, and load those by `from_raw`."
 
 const advice = "Each numeric field needs both bounds, written as in `where 0 <= it <= 120`."
 

@@ -11,6 +11,10 @@ fn refusal<R: Record>() -> Text {
   "accepted"
 }
 
+fn unread(field: Str, condition: Str) -> Text {
+  "{field} may be limited by `{condition}`, which can't be read"
+}
+
 const oldest = 120
 
 type Age = Int where 0 <= it <= oldest
@@ -87,9 +91,9 @@ test "a field that lacks a bound is refused by name" {
 }
 
 test "a condition that isn't a plain range isn't a bound" {
-  expect refusal<One<Small>>() == "One.x has no bounds"
-  expect refusal<One<OrUnknown>>() == "One.x has no bounds"
-  expect refusal<One<Negated>>() == "One.x has no bounds"
+  expect refusal<One<Small>>() == unread("One.x", "it.abs() <= 5")
+  expect refusal<One<OrUnknown>>() == unread("One.x", "0 <= it <= 10 or it == 999")
+  expect refusal<One<Negated>>() == unread("One.x", "-10 <= -it <= 5")
   expect refusal<Relative>() == "Relative.used has no upper bound"
 }
 
@@ -102,8 +106,39 @@ test "a limit that's conditional, or is on something else, doesn't lower the sen
 
 type Child = Household where it.age <= 17
 
-test "nor does a limit that refines the whole record" {
-  expect described<Child>() == ["age 0..120"]
+type Smoker = Household where it.smokes, it.child.age <= 1, it.pets.size <= 2
+
+test "a limit that narrows the whole record is refused, and another condition there isn't" {
+  expect refusal<Child>() == unread("Household.age", "it.age <= 17")
+  expect described<Smoker>() == ["age 0..120"]
+  expect keys<Smoker, Smoker>() == keys<Household, Household>()
+}
+
+type Resident = distinct Household
+type Young = Resident where it.value.age <= 17
+
+test "a type that only holds a record isn't one" {
+  expect refusal<Young>() == "Resident only holds a record"
+}
+
+fn few() -> Int { 3 }
+
+type Unqueried {
+  id: Int where it <= few(),
+  name: Text where it.size <= few(),
+  shift: Duration where it <= 1h * few(),
+  age: Age,
+} where id <= few() and name.size <= few(), age <= id
+
+Unqueried is Record {
+  may read
+  skip id
+}
+
+type Early = Unqueried where it.id <= 1
+
+test "a limit on a field that's skipped or isn't numeric is ignored" {
+  expect described<Unqueried>() == ["age 0..120"] and described<Early>() == ["age 0..120"]
 }
 
 test "no type of number gets by without bounds" {

@@ -3,6 +3,7 @@
 
 import type_parts { Optional }
 import ./bounds { Bounds }
+import ./limits { UnreadLimit }
 import ./ranges { End, Problem, Range, decimal_bounds, exact_bounds, float_bounds, ranges_on }
 
 // A Bool, or a variant whose cases hold nothing. The cases are in declared order.
@@ -14,6 +15,9 @@ pub data Form { choice: Choice? = none, is_optional: Bool = false, is_f32: Bool 
 pub trait Value reads {
   // Returns none if the type isn't numeric. `outer` has the ranges that were declared around it.
   bounds(outer: [Range]) -> Bounds? fails Problem
+
+  // Lists the conditions on a field of this type that may be limits, but that `bounds` leaves out.
+  unread_limits(_field: Str) -> List<UnreadLimit> { [] }
 
   form() -> Form { Form {} }
 
@@ -122,6 +126,7 @@ Bool is Value {
 
 Optional<T: Value> is Value {
   fn bounds(outer: [Range]) -> Bounds? fails Problem { T.bounds(outer) }
+  fn unread_limits(field: Str) -> List<UnreadLimit> { T.unread_limits(field) }
   fn form() -> Form { Form { ..T.form(), is_optional: true } }
   fn number(self) -> F64? { (try self).number() }
 }
@@ -131,6 +136,12 @@ every wrapper of Value is Value {
   fn bounds(outer: [Range]) -> Bounds? fails Problem {
     for _<Inner> in Self { return Inner.bounds(outer + ranges_on("", Self.facts.rules)) }
     none
+  }
+
+  fn unread_limits(field: Str) -> List<UnreadLimit> {
+    var found = limits.unread_limits(Self.facts.rules, :value(field))
+    for _<Inner> in Self { found += Inner.unread_limits(field) }
+    found
   }
 
   // A `where` only limits a choice, but any other wrapper makes another type of it.

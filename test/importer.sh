@@ -33,6 +33,10 @@ query='  _ = survey.sum("age", 1)'
 expect_refusal 'Person.age has no upper bound' 'data Person { age: Int where it >= 0 }' "$load
 $query"
 
+expect_refusal 'Person.age may be limited by `it.age <= 17`' "$person
+type Child = Person where it.age <= 17" "  var survey = Dataset<Child>.from_raw([Person { age: 30 }], 1)
+$query"
+
 expect_refusal 'Form has no numeric field named age' "$person
 data Form { years: Int }" "  var survey = Dataset<Person>.from_raw([Form { years: 30 }], 1)
 $query"
