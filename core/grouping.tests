@@ -1,3 +1,5 @@
+import random
+import ./ranges { End, Range }
 import ./schema { keys_of }
 import ./value { Value }
 
@@ -132,4 +134,73 @@ test "a value that equals a cut belongs above it, in any type" (hundredths: Hund
 test "a float that's clamped to a bound is above a cut at that bound" {
   expect band<Chill, F64>(each(24.9, 400.0), [24.9, 24.900001]) == 1
   expect band<SingleChill, F64>(each(24.9, 400.0), [24.9, 24.90001]) == 1
+}
+
+// A number as someone would write it, which is a whole number of a type's last places.
+data Written { units: Int, places: Int }
+
+fn Written.number(self) -> F64 { F64.from_decimal(@units, -@places) }
+
+// Draws a number with up to this many significant digits, of any size that a Decimal can hold.
+fn draw(edit rng: random.Rng, most_digits: Int, places: Int) -> Written {
+  digits = 1 + rng.below(most_digits)
+  size = rng.below(Int(10).pow(digits)) * Int(10).pow(rng.below(19 - digits))
+  Written { units: if rng.below(4) == 0 { -size } else { size }, places }
+}
+
+// Returns the position of a value's band, in a field with these bounds, if they allow any value.
+fn band_within<T: Value>(
+  low: (Written, Bool),
+  high: (Written, Bool),
+  is_raw_f32: Bool,
+  value: F64,
+  cuts: [F64],
+) -> Int? {
+  (low_words, high_words) = ("{low.0.units}e-{low.0.places}", "{high.0.units}e-{high.0.places}")
+  range = Range {
+    low: End { words: low_words, whole: none, is_open: low.1 },
+    high: End { words: high_words, whole: none, is_open: high.1 },
+  }
+
+  bounds = try (T.bounds([range]) catch :no_values { none })
+  key = Key { kind: :number(bounds, is_raw_f32 or T.form().is_f32), has_blanks: false }
+  raw = if is_raw_f32 { F64(F32(value)) } else { value }
+  Layout.new(Map.of_pairs([("x", key)]), [by("x", cuts)]).cell_of(raw, none)
+}
+
+fn expect_within_bounds<T: Value>(seed: u64, places: Int) {
+  var rng = random.new(seed)
+  for _ in 0..200 {
+    (a, b) = (draw(edit rng, 15, places), draw(edit rng, 15, places))
+    (low, high) = if a.units < b.units { (a, b) } else { (b, a) }
+    if a == b { continue }
+
+    // The bounds allow nothing under the first cut, and nothing from the second one up.
+    (is_low_open, is_high_open, is_raw_f32) =
+      (rng.below(2) == 0, rng.below(2) == 0, rng.below(2) == 0)
+    most = if T.form().is_f32 { max(high.number(), F32(high.number())) } else { high.number() }
+    cuts = [low.number(), if is_high_open { high.number() } else { most.nextafter(1e99) }]
+
+    for value in [-F64.infinity(), low.number(), high.number(), cuts[1], F64.infinity()] {
+      found = band_within<T>((low, is_low_open), (high, is_high_open), is_raw_f32, value, cuts)
+      expect (found else 1) == 1
+    }
+  }
+}
+
+type Whole = Decimal(0)
+type Millionths = Decimal(6)
+type Finest = Decimal(18)
+
+test "nobody is counted in a band that a float's bounds rule out" (seed: u64) {
+  places = each(1, 9, 18)
+  expect_within_bounds<F64>(seed, places)
+  expect_within_bounds<F32>(seed, places)
+}
+
+test "nor in one that a Decimal's or a whole number's do" (seed: u64) {
+  expect_within_bounds<Whole>(seed, 0)
+  expect_within_bounds<Usd>(seed, 2)
+  expect_within_bounds<Millionths>(seed, 6)
+  expect_within_bounds<Finest>(seed, 18)
 }
