@@ -17,6 +17,7 @@
 11. Nothing that a dataset keeps of the records can be read.
 12. A withheld cell shows no figure, whether it's read from the answer, printed, or found in the ledger.
 13. A limit on a numeric field is obeyed, or the program doesn't build.
+14. A value that equals a cut is counted above it, and nobody is counted in a band that the bounds rule out.
 
 ## Other rules
 - Taking part is itself a secret, so one person's effect is that of adding or removing a record. Changing a person's answers counts as a removal and an addition, so it's protected at twice the cost.
@@ -42,6 +43,7 @@
 - A table's ledger entry gives its minimum, and prints it after the cost.
 - A choice's groups are its cases in declared order, with false before true. If the field is optional in the loaded rows' type, a group for blanks comes last, and prints as `(blank)`.
 - Cuts must be finite and strictly rising, but may lie outside the bounds. A value is banded after it's clamped and rounded to a step, and one that equals a cut belongs above it.
+- A cut is compared with the bounds as they're written. An `F32`'s closed upper bound allows both its digits and the `F32` that's nearest to them, and an open one allows neither.
 - Rounding to a float's step never takes a value below a cut. For a float that's declared or loaded as an `F32`, a cut of 24.9 also takes in the `F32` 24.9, which is a little less.
 - A query is refused first for too small a cost, then for going over budget, then for an unknown field to sum, then for a bad grouping, and last for a minimum below 1.
 - A field that the analyst left out can't group. Nor can a choice that the raw rows lack, or hold as another type, though they still load.

@@ -83,6 +83,9 @@ plain release would show for just those people. The `value` is none only if the 
 | A number, with cuts that are finite and strictly rising | A `:band(from, below)` on each side of each cut. A value that equals a cut belongs above it |
 | Either of those, if it's optional in the rows that were loaded | The same, and then `:blank` |
 
+Nobody is counted in a band that the bounds rule out. With `0 <= it < 29.1` and a cut at 29.1, even
+a raw 35 is under the cut.
+
 With `from_raw`, a choice can only group if the rows have a field of the same name and type, apart
 from any `?` or `where`. After the three refusals above, a table fails with a `GroupingError` that
 says what's wrong with a grouping. For tables, a dataset keeps about 9 bytes for each value of each

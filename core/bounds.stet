@@ -24,6 +24,8 @@ pub fn Grid.to_number(self, steps: F64) -> F64 {
   }
 }
 
+pub type Finite = F64 where it.is_finite()
+
 pub data Bounds {
   // Both ends are included.
   low: Steps,
@@ -31,6 +33,8 @@ pub data Bounds {
   grid: Grid,
   // A magnitude that the sensitivity has to cover too, as an approximate bound may allow it.
   reach: Steps = 0,
+  // The most that a float's bounds allow as they're written, which `high` may be rounded from.
+  top: Finite? = none,
 } where low <= high
 
 // Returns the number in steps, or the nearer bound if it's outside them.

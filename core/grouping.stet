@@ -1,6 +1,7 @@
 // Checks a table's groupings, and lays out its cells. Nothing here sees a record until the layout
 // is fixed, so neither a cell nor a refusal can depend on one.
 
+import ./cuts { Threshold, may_be_above, may_be_below }
 import ./schema { Key }
 
 // A choice takes no cuts. A numeric field needs at least one, and they make its bands.
@@ -50,8 +51,14 @@ GroupingError is Shown {
   }
 }
 
-// A grouping that has been checked against its field.
-pub data Axis { field: Text, key: Key, cuts: List<F64>, groups: List<Group> }
+// A grouping that has been checked against its field. It has a threshold for each cut.
+pub data Axis {
+  field: Text,
+  key: Key,
+  cuts: List<F64>,
+  thresholds: List<Threshold>,
+  groups: List<Group>,
+}
 
 fn axis_for(keys: Map<Text, Key>, grouping: Grouping) -> Axis fails GroupingError {
   claim succeeds == is_valid(grouping, keys)
@@ -59,25 +66,27 @@ fn axis_for(keys: Map<Text, Key>, grouping: Grouping) -> Axis fails GroupingErro
 
   Grouping { field, cuts } = grouping
   key = keys.get(field) else fail :cannot_group(field)
+  var thresholds = List<Threshold>()
   var groups: List<Group> = match key.kind {
     :not_in_rows => fail :not_in_rows(field)
     :choice(cases) => {
       if not cuts.is_empty() { fail :cuts_on_a_choice(field) }
       cases.map(name => Group.choice(name))
     }
-    :number(_, _) => {
+    :number(bounds, is_f32) => {
       if cuts.is_empty() { fail :no_cuts(field) }
       if not cuts.all(cut => cut.is_finite()) { fail :cut_not_finite(field) }
       for at in 1..cuts.size {
         if cuts[at - 1] >= cuts[at] { fail :cuts_not_rising(field) }
       }
 
+      thresholds = cuts.map(cut => Threshold.new(cut, bounds, is_f32))
       List.filled_by(cuts.size + 1, at => Group.band(cuts.get(at - 1), cuts.get(at)))
     }
   }
 
   if key.has_blanks { groups.push(:blank) }
-  Axis { field, key, cuts, groups }
+  Axis { field, key, cuts, thresholds, groups }
 }
 
 // Returns the position of a value's group, or none if the field's type has no such value.
@@ -90,16 +99,11 @@ fn Axis.place(self, value: F64?) -> Int? {
   match @key.kind {
     :not_in_rows => none
     :choice(cases) => number.to_int(0, cases.size - 1)
-    :number(bounds, is_f32) => {
+    :number(bounds, _) => {
       banded = bounds.as_banded(number)
-      @cuts.partition_point(cut => reaches(banded, cut, is_f32))
+      @thresholds.partition_point(threshold => threshold.is_reached_by(banded))
     }
   }
-}
-
-// An F32 that's written as 24.9 is a little less than a cut that's written the same way.
-fn reaches(number: F64, cut: F64, is_f32: Bool) -> Bool {
-  number >= cut or is_f32 and number >= F64(F32(cut))
 }
 
 pub data Layout { first: Axis, second: Axis? }
@@ -187,11 +191,13 @@ spec fn Axis.has_its_groups(self) -> Bool {
     :not_in_rows => false
     :choice(cases) => answered == cases.size
       and every at, name in cases { @groups[at] is :choice(shown) and shown == name }
-    :number(_, _) => answered == @cuts.size + 1 and every at in 0..answered {
-      @groups[at] is :band(from, below)
-        and identical(from, @cuts.get(at - 1))
-        and identical(below, @cuts.get(at))
-    }
+    :number(bounds, is_f32) => answered == @cuts.size + 1
+      and identical(@thresholds, @cuts.map(cut => Threshold.new(cut, bounds, is_f32)))
+      and every at in 0..answered {
+        @groups[at] is :band(from, below)
+          and identical(from, @cuts.get(at - 1))
+          and identical(below, @cuts.get(at))
+      }
   }
 }
 
@@ -207,8 +213,8 @@ spec fn Axis.admits(self, group: Group, value: F64?) -> Bool {
     :number(bounds, is_f32) => {
       banded = bounds.as_banded(number)
       group is :band(from, below)
-        and (if from is some(cut) { banded >= cut or is_f32 and banded >= F64(F32(cut)) })
-        and if below is some(cut) { not banded >= cut }
+        and (if from is some(cut) { may_be_above(banded, cut, bounds, is_f32) })
+        and if below is some(cut) { may_be_below(banded, cut, bounds) }
     }
   }
 }

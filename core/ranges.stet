@@ -114,7 +114,14 @@ pub fn float_bounds(ranges: [Range], parse: fn(Str) -> F64?) -> Bounds fails Pro
   (low, high) = tightest(ranges, (end, inward) => float_end(end, inward, parse))
   (_, exponent) = max(low.abs(), high.abs()).frexp()
   grid = Grid.binary(i16(float_digits - exponent))
-  written = Bounds { low: steps_inside(grid, low, 1), high: steps_inside(grid, high, -1), grid }
+  top = ranges.filter_map(range => range.high).map(end => float_top(end, parse)).min()
+  written = Bounds {
+    low: steps_inside(grid, low, 1),
+    high: steps_inside(grid, high, -1),
+    grid,
+    top,
+  }
+
   if not ranges.any(Range.is_approximate) { return written }
 
   (lowest, highest) = tightest(ranges, (end, inward) => {
@@ -139,6 +146,14 @@ fn float_end(end: End, inward: Inward, parse: fn(Str) -> F64?) -> F64 fails Prob
   written = end.whole.map(whole => F64(whole)) else parse(end.words) else fail :bound_too_large
   if not written.is_finite() { fail :bound_too_large }
   if end.is_open { written.nextafter(F64(inward) * F64.infinity()) } else { written }
+}
+
+// An F32's bound stands both for its digits and for the F32 that's nearest to them. A closed bound
+// allows both of those numbers, and an open one allows neither.
+fn float_top(end: End, parse: fn(Str) -> F64?) -> F64 fails Problem {
+  own = float_end(end, -1, parse)
+  double = float_end(end, -1, Str.to_float)
+  if end.is_open { min(own, double) } else { max(own, double) }
 }
 
 fn read_units<D: Decimal>(words: Str) -> Int? { D.read(words)?.units }

@@ -30,3 +30,11 @@ test "nobody is counted above a cut that equals an open upper bound" {
   expect counts<OpenDouble, One<F64>>([One { x: 5.0 }], [0.1]) == [1.0, 0.0]
   expect counts<OpenDecimal, One<F32>>(singles([99.0]), [64.1]) == [1.0, 0.0]
 }
+
+data Week { x: Int where 0 <= it <= 40 }
+data Chill { x: F64 where -40 <= it <= 0.1 }
+
+test "nor above one that's just past a closed bound" {
+  expect counts<Week, One<F32>>(singles([40.0, 60.0]), [40.0, 40.000001]) == [0.0, 2.0, 0.0]
+  expect counts<Chill, One<F64>>([One { x: 5.0 }], [0.1, 0.1.nextafter(1.0)]) == [0.0, 1.0, 0.0]
+}
