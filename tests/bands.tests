@@ -38,3 +38,21 @@ test "nor above one that's just past a closed bound" {
   expect counts<Week, One<F32>>(singles([40.0, 60.0]), [40.0, 40.000001]) == [0.0, 2.0, 0.0]
   expect counts<Chill, One<F64>>([One { x: 5.0 }], [0.1, 0.1.nextafter(1.0)]) == [0.0, 1.0, 0.0]
 }
+
+type Finest = Decimal(18)
+
+data Percent { x: Millionths where 0 <= it <= 100 }
+data Fine { x: Finest where 0 <= it <= 9 }
+
+test "a raw F32 that's written the same as a cut is counted above it" {
+  expect counts<Percent, One<F32>>(singles([64.0, 64.09, 64.1, 64.2]), [64.1]) == [2.0, 2.0]
+
+  tenths = List.filled_by(999, at => F64.from_decimal(at + 1, -1))
+  found = counts<Percent, One<F32>>(singles(tenths.map(tenth => F32(tenth))), tenths)
+  expect found[0] == 0.0 and found[1..] == List.filled(999, 1.0)
+}
+
+test "so is a Decimal with many places" {
+  rows = [Fine { x: 4.614779552 }, Fine { x: 4.614779553 }, Fine { x: 4.614779554 }]
+  expect counts<Fine, Fine>(rows, [4.614779553]) == [1.0, 2.0]
+}
