@@ -204,3 +204,52 @@ test "nor in one that a Decimal's or a whole number's do" (seed: u64) {
   expect_within_bounds<Millionths>(seed, 6)
   expect_within_bounds<Finest>(seed, 18)
 }
+
+// `read` gives the raw value that's written as a number, which has up to this many digits.
+fn expect_banded_as_written<T: Value>(
+  seed: u64,
+  places: Int,
+  digits: Int,
+  is_raw_f32: Bool,
+  read: fn(Written) -> F64,
+) {
+  var rng = random.new(seed)
+  for _ in 0..200 {
+    value = draw(edit rng, digits, places)
+
+    // The cuts are at the value and at the nearest numbers with as many digits.
+    gap = Int(10).pow(max("{value.units.abs()}".size - digits, 0))
+    near = [-gap, 0, gap].map(by => Written { units: value.units + by, places })
+    cuts = near.map(Written.number)
+
+    for (low, high) in [(near[0], near[2]), (value, near[2]), (near[0], value), (value, value)] {
+      expect band_within<T>((low, false), (high, false), is_raw_f32, read(value), cuts) == 2
+    }
+  }
+}
+
+fn expect_decimal_banded_as_written<D: Decimal + Value>(seed: u64) {
+  expect_banded_as_written<D>(seed, D.places, 15, false, value => F64(D.units(value.units)))
+  expect_banded_as_written<D>(seed, D.places, 15, false, Written.number)
+  expect_banded_as_written<D>(seed, D.places, 6, true, Written.number)
+}
+
+test "a Decimal of up to 15 digits, or 6 from an F32, is banded as it's written" (seed: u64) {
+  expect_decimal_banded_as_written<Whole>(seed)
+  expect_decimal_banded_as_written<Usd>(seed)
+  expect_decimal_banded_as_written<Millionths>(seed)
+  expect_decimal_banded_as_written<Finest>(seed)
+}
+
+test "and so is a float" (seed: u64) {
+  (places, is_raw_f32) = (each(1, 9, 18), each(false, true))
+  expect_banded_as_written<F64>(
+    seed,
+    places,
+    if is_raw_f32 { 6 } else { 15 },
+    is_raw_f32,
+    Written.number,
+  )
+  expect_banded_as_written<F32>(seed, places, 6, is_raw_f32, Written.number)
+  expect_banded_as_written<F64>(seed, 18, 15, false, value => F64(Finest.units(value.units)))
+}
