@@ -45,6 +45,7 @@
 - Cuts must be finite and strictly rising, but may lie outside the bounds. A value is banded after it's clamped and rounded to a step, and one that equals a cut belongs above it.
 - A cut is compared with the bounds as they're written. An `F32`'s closed upper bound allows both its digits and the `F32` that's nearest to them, and an open one allows neither.
 - Rounding to a float's step never takes a value below a cut. For a float that's declared or loaded as an `F32`, a cut of 24.9 also takes in the `F32` 24.9, which is a little less.
+- A raw `F32` of 64.1 is summed as 64.099998 in a `Decimal(6)`, but banded as 64.1.
 - A query is refused first for too small a cost, then for going over budget, then for an unknown field to sum, then for a bad grouping, and last for a minimum below 1.
 - A field that the analyst left out can't group. Nor can a choice that the raw rows lack, or hold as another type, though they still load.
 - A raw choice has the same type if it differs only by `?` or by a `where`. Another variant with the same cases doesn't, and nor does a `distinct` one. A `where` on a choice removes none of its groups.

@@ -84,7 +84,9 @@ plain release would show for just those people. The `value` is none only if the 
 | Either of those, if it's optional in the rows that were loaded | The same, and then `:blank` |
 
 Nobody is counted in a band that the bounds rule out. With `0 <= it < 29.1` and a cut at 29.1, even
-a raw 35 is under the cut.
+a raw 35 is under the cut. A value that's written the same as a cut is above it, if the field's type
+and bounds allow that number, and it has at most 15 significant digits (6 if the field is declared
+or loaded as an `F32`). Past that, a value or a bound that's beside a cut may count on either side.
 
 With `from_raw`, a choice can only group if the rows have a field of the same name and type, apart
 from any `?` or `where`. After the three refusals above, a table fails with a `GroupingError` that
@@ -236,8 +238,8 @@ Besides the shape of the noise, and converting to and from steps:
 - That each limit is obeyed or refused, and which other conditions are ignored.
 - Finding a type's choices and their cases, whether a field is optional, and whether a raw field has
   a choice's type.
-- Clamping and rounding a value before it's banded, so that one which equals a cut is above it.
-  REVIEWS.md has two rare cases where a value lands in the wrong band.
+- Clamping and rounding a value before it's banded, so that one which equals a cut is above it, and
+  comparing a cut with the bounds, so that nobody is in a band that they rule out.
 - Working out a float's bounds from its ranges.
 - That the sensitivity of a float or a Decimal covers a constant whose digits aren't its exact value,
   and is little more than it needs to be. NOTES.md says how clamping treats such a constant.

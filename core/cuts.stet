@@ -10,11 +10,30 @@ pub type Threshold = everyone | nobody | at_least(F64)
 
 // `is_f32` says that the field is declared or loaded as an F32.
 pub fn Threshold.new(cut: F64, bounds: Bounds, is_f32: Bool) -> Threshold {
+  require cut.is_finite()
+  claim result.is_for(cut, bounds, is_f32)
+
   if allows_nothing_from(bounds, cut) { return :nobody }
   if allows_nothing_under(bounds, cut) { return :everyone }
 
+  var least = cut
+
   // An F32 that's written as 24.9 is a little less than a cut that's written the same way.
-  :at_least(if is_f32 { min(cut, F64(F32(cut))) } else { cut })
+  if is_f32 and F64(F32(cut)) < least { least = F64(F32(cut)) }
+  if banded_at(cut, bounds, is_f32) is some(banded) and banded < least { least = banded }
+  :at_least(least)
+}
+
+// Returns what a Decimal is banded as, if it's written as the first step at or above a cut. That
+// can be under the cut, as a raw F32 of 64.1 is rounded to 64.099998 in a Decimal(6).
+fn banded_at(cut: F64, bounds: Bounds, is_f32: Bool) -> F64? {
+  :decimal(places) = bounds.grid else return none
+  written = F64.from_decimal(try Int.of(first_step_from(cut, places)), -Int(places))
+
+  // The F32 that's nearest to 64.100001 is 64.1, which belongs under a cut there.
+  single = F32(written)
+  is_single = is_f32 and single.shortest_f64() >= written
+  bounds.as_banded(if is_single { min(written, single) } else { written })
 }
 
 pub fn Threshold.is_reached_by(self, banded: F64) -> Bool {
@@ -65,11 +84,32 @@ fn power_of_ten(exponent: Int) -> i128 {
 // The rest of this file is only for claims. Whatever their value, nobody may be on a side of a cut
 // that the bounds rule out.
 
-pub spec fn may_be_above(banded: F64, cut: F64, bounds: Bounds, is_f32: Bool) -> Bool {
-  not allows_nothing_from(bounds, cut)
-    and (allows_nothing_under(bounds, cut) or banded >= cut or is_f32 and banded >= F64(F32(cut)))
+pub spec fn Threshold.is_for(self, cut: F64, bounds: Bounds, is_f32: Bool) -> Bool {
+  every banded: F64 {
+    if @is_reached_by(banded) {
+      may_be_above(banded, cut, bounds, is_f32)
+    } else {
+      may_be_below(banded, cut, bounds, is_f32)
+    }
+  }
 }
 
-pub spec fn may_be_below(banded: F64, cut: F64, bounds: Bounds) -> Bool {
-  not allows_nothing_under(bounds, cut) and (allows_nothing_from(bounds, cut) or not banded >= cut)
+pub spec fn may_be_above(banded: F64, cut: F64, bounds: Bounds, is_f32: Bool) -> Bool {
+  opaque
+
+  not allows_nothing_from(bounds, cut)
+    and (allows_nothing_under(bounds, cut)
+      or reaches(banded, cut, bounds, is_f32)
+      or is_f32 and banded >= F64(F32(cut)))
+}
+
+pub spec fn may_be_below(banded: F64, cut: F64, bounds: Bounds, is_f32: Bool) -> Bool {
+  opaque
+
+  not allows_nothing_under(bounds, cut)
+    and (allows_nothing_from(bounds, cut) or not reaches(banded, cut, bounds, is_f32))
+}
+
+spec fn reaches(banded: F64, cut: F64, bounds: Bounds, is_f32: Bool) -> Bool {
+  banded >= cut or banded_at(cut, bounds, is_f32) is some(same) and banded >= same
 }

@@ -192,7 +192,8 @@ spec fn Axis.has_its_groups(self) -> Bool {
     :choice(cases) => answered == cases.size
       and every at, name in cases { @groups[at] is :choice(shown) and shown == name }
     :number(bounds, is_f32) => answered == @cuts.size + 1
-      and identical(@thresholds, @cuts.map(cut => Threshold.new(cut, bounds, is_f32)))
+      and @thresholds.size == @cuts.size
+      and (every at, cut in @cuts { @thresholds[at].is_for(cut, bounds, is_f32) })
       and every at in 0..answered {
         @groups[at] is :band(from, below)
           and identical(from, @cuts.get(at - 1))
@@ -214,7 +215,7 @@ spec fn Axis.admits(self, group: Group, value: F64?) -> Bool {
       banded = bounds.as_banded(number)
       group is :band(from, below)
         and (if from is some(cut) { may_be_above(banded, cut, bounds, is_f32) })
-        and if below is some(cut) { may_be_below(banded, cut, bounds) }
+        and if below is some(cut) { may_be_below(banded, cut, bounds, is_f32) }
     }
   }
 }

@@ -56,3 +56,8 @@ test "so is a Decimal with many places" {
   rows = [Fine { x: 4.614779552 }, Fine { x: 4.614779553 }, Fine { x: 4.614779554 }]
   expect counts<Fine, Fine>(rows, [4.614779553]) == [1.0, 2.0]
 }
+
+test "a raw F32 stays under a cut that's a step above it" {
+  expect counts<Percent, One<F32>>(singles([64.1]), [64.0999995, 64.1, 64.100001])
+    == [0.0, 0.0, 1.0, 0.0]
+}
