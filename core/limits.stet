@@ -25,6 +25,7 @@ pub fn unread_limits(rules: [Rule], scope: Scope) -> List<UnreadLimit> {
 }
 
 // Returns the fields that a condition may limit, or that its opposite may if it's negated.
+// allow(may-not-terminate): each call has a smaller part of the condition
 fn limited(terms: [Term], is_negated: Bool, scope: Scope) -> Set<Text> {
   // An `and` or an `or` may belong to the head of an `if`, so one with braces can't be split.
   if terms.any(term => term is :brackets("\{", _)) { return named(terms, scope) }

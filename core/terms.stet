@@ -20,6 +20,7 @@ pub fn terms_of(condition: Str, scope: Scope) -> List<Term> {
 }
 
 // Reads to the end, or past the bracket that closes these terms.
+// allow(may-not-terminate): each call starts at a later word
 fn read_terms(words: [Str], edit at: Int, scope: Scope) -> List<Term> {
   var terms = List<Term>()
   while words.get(at) is some(word) {
@@ -74,6 +75,7 @@ fn words_of(condition: Str) -> List<Str> {
   words
 }
 
+// allow(may-not-terminate): a word inside a literal starts later than the literal does
 fn word_end(text: [u8], at: Int) -> Int {
   match text[at] {
     '"' | '\'' | '`' => literal_end(text, at)
