@@ -1,6 +1,6 @@
 import clock { FakeRandom }
-import privacy { Dataset, Epsilon, Measurement, Release }
-import ./survey { Response, lavish, releases, three_people }
+import privacy { Dataset, Epsilon, Grouping, Measurement, Release }
+import ./survey { Response, lavish, million, releases, three_people }
 
 with Random = FakeRandom { seed: 7 }
 
@@ -103,4 +103,14 @@ test "a mean stays within even the most extreme bounds" (people: u8) {
     expect survey.mean("fixed", cost).value == 7.0
     expect survey.mean("zero", cost).value == 0.0
   }
+}
+
+data Huge { x: F64 where 0 <= it <= 1e308, is_counted: Bool = true }
+
+test "a mean is right even if its sum is too large to show" {
+  var survey = Dataset<Huge>.new([1e308, 1e308, 0.0, 0.0].map(x => Huge { x }), 10_000_000)
+  expect 0.99 < survey.mean("x", million).value / 5e307 < 1.01
+
+  cells = survey.tabulate(:mean("x"), [Grouping { field: "is_counted" }], million).cells
+  expect cells[1].value is some(mean) and 0.99 < mean / 5e307 < 1.01
 }
