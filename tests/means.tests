@@ -114,3 +114,35 @@ test "a mean is right even if its sum is too large to show" {
   cells = survey.tabulate(:mean("x"), [Grouping { field: "is_counted" }], million).cells
   expect cells[1].value is some(mean) and 0.99 < mean / 5e307 < 1.01
 }
+
+data Scaled {
+  huge: F64 where -1.7e308 <= it <= 1.7e308,
+  ordinary: F64 where -1.7 <= it <= 1.7,
+  tiny: F64 where -1.7e-308 <= it <= 1.7e-308,
+  is_counted: Bool = true,
+}
+
+type Percent = Int where -100 <= it <= 100
+
+test "a mean is the values' own, whatever their size and sign" (
+  first: Percent,
+  rest: List<Percent>,
+) {
+  (field, bound) = each(("huge", 1.7e308), ("ordinary", 1.7), ("tiny", 1.7e-308))
+  shares = (rest + [first]).map(percent => F64(percent) / 100.0)
+  rows = shares.map(share => {
+    Scaled { huge: share * 1.7e308, ordinary: share * 1.7, tiny: share * 1.7e-308 }
+  })
+
+  var survey = Dataset<Scaled>.new(rows, lavish * 3)
+  by = [Grouping { field: "is_counted" }]
+  means = [
+    some(survey.mean(field, lavish).value),
+    survey.tabulate(:mean(field), by, lavish).cells[1].value,
+    survey.tabulate_with_minimum(:mean(field), by, lavish, 1).cells[1].value,
+  ]
+
+  for found in means {
+    expect found is some(mean) and (mean / bound - shares.sum() / F64(shares.size)).abs() < 1e-6
+  }
+}
