@@ -29,7 +29,7 @@
 - If a condition names a constant, the sensitivity covers every value that its bounds' digits may stand for. So an `F64` that's limited by a constant of 99.9 gets 99.9000015, in case that's an `F32`. A condition with only literals, and a bound that's an integer, get no more than they need.
 - A type is also refused if it's a tuple, if it only holds a record (as a Box or a `distinct` type does), if a field's bounds allow no value, or if a bound is infinite or more than 2^63 - 1 steps from zero.
 - Values and noise are whole numbers of steps (the discrete Laplace distribution), since floating-point noise leaks. A step is 1 for an integer, the last place for a Decimal, and the last binary digit of the larger bound for a float.
-- Values are read and released as F64s, so they keep about 16 digits. Float bounds near 1e308 are accepted, but a sum beyond 1.8e308 is infinite, and its mean is then the nearer bound.
+- Values are read and released as F64s, so they keep about 16 digits. Float bounds near 1e308 are accepted, and a sum beyond 1.8e308 is shown as infinite, though its mean is still right.
 - A raw value is rounded to the nearest step. An infinity is clamped, and a NaN fails the load.
 - A value of none is left out of its field's sum and count.
 - A Duration isn't numeric, and a value inside a list or a nested record isn't a field. Neither can be queried or grouped by.

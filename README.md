@@ -199,9 +199,9 @@ about those. Turning a value into steps, and steps into the figure that you see,
   sensitivity (1 for a count). The costs of a plain query's draws add up to what it's charged.
 - A release names the statistic and the field that were asked for, and shows each figure that was
   drawn with its sensitivity and cost.
-- A mean is the noisy sum over the noisy count, or over 1 if that's more, clamped into the bounds.
-  This assumes that the bounds are still in order as F64s and that the quotient isn't NaN, which are
-  only tested.
+- A mean is the noisy sum over the noisy count, or over 1 if that's more, clamped into the bounds. A
+  sum that's too large for an F64 is divided while it's still in steps. This assumes that the bounds
+  are still in order as F64s and that the quotient isn't NaN, which are only tested.
 - The noise has no cap, and its sign is one toss of a fair coin. Once its size is drawn, it's only
   drawn again if it's zero.
 

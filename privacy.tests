@@ -6,5 +6,5 @@ test "the bounds stay in order as numbers, and a mean is a number between them" 
 ) {
   low = bounds.grid.to_number(F64(bounds.low))
   high = bounds.grid.to_number(F64(bounds.high))
-  expect low <= mean_of(bounds.grid.to_number(F64(steps)), F64(people), bounds) <= high
+  expect low <= mean_of(steps, F64(people), bounds) <= high
 }

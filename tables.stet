@@ -260,10 +260,18 @@ fn measure_cell(
   claim before Tally.noisy_count(source, _) { identical(source, tally) }
   claim Tally.noisy_sum.calls.size == if query is :count { 0 } else { 1 }
   claim Tally.noisy_count.calls.size == if query is :sum(_) and minimum is none { 0 } else { 1 }
-  claim result.answers(query, tally.bounds, minimum)
+  claim result.answers(query, minimum)
 
   claim every Tally.noisy_sum(_, paid) returned steps {
     result.sum is some(sum) and sum.shows_sum(steps, tally.bounds, paid)
+  }
+
+  claim every Tally.noisy_sum(_, _) returned steps {
+    if query is :mean(_) {
+      result.value is some(value)
+        and result.count is some(count)
+        and is_mean_of(value, steps, count.value, tally.bounds)
+    }
   }
 
   claim every Tally.noisy_count(_, paid) returned people {
@@ -271,7 +279,7 @@ fn measure_cell(
   }
 
   if query is :sum(_) and minimum is not none {
-    (sum, count) = measure_sum_and_count(tally, cost)
+    (sum, _, count) = measure_sum_and_count(tally, cost)
     Cell { groups, value: sum.value, cost, sum, count }
   } else if query.summed() is some((statistic, field)) {
     Release { value, sum, count, .. } = measure(tally, statistic, field, cost)
@@ -296,9 +304,9 @@ fn withhold_if_small(take cell: Cell, minimum: Int?) -> Cell {
 
 // The rest of this file is only for claims.
 
-// Returns true if the cell divides its cost and works out its value as a plain release does. With
-// a minimum, a sum divides its cost as a mean does.
-spec fn Cell.answers(self, query: Query, bounds: Bounds, minimum: Int?) -> Bool {
+// Returns true if the cell divides its cost as a plain release does, and a count's or a sum's value
+// is its figure. With a minimum, a sum divides its cost as a mean does.
+spec fn Cell.answers(self, query: Query, minimum: Int?) -> Bool {
   value = @value else return false
   match query {
     :count => @sum is none
@@ -312,7 +320,7 @@ spec fn Cell.answers(self, query: Query, bounds: Bounds, minimum: Int?) -> Bool 
     :sum(field) | :mean(field) => @sum is some(sum) and {
       statistic: Statistic = if query is :sum(_) { :sum } else { :mean }
       plain = Release { statistic, field, value, cost: @cost, sum, count: @count }
-      plain.answers(statistic, field, @cost) and plain.has_right_value(bounds)
+      plain.answers(statistic, field, @cost) and if query is :sum(_) { identical(value, sum.value) }
     }
   }
 }
