@@ -1,6 +1,6 @@
 import clock { FakeRandom }
 import privacy { Dataset, Epsilon, LoadError, QueryError }
-import ./survey { Response, lavish, releases, three_people }
+import ./survey { Response, lavish, million, releases, three_people }
 
 with Random = FakeRandom { seed: 7 }
 
@@ -71,4 +71,26 @@ test "each refusal says what was wrong" {
   expect "{QueryError.unknown_field("height")}" == "there's no numeric field named height"
   expect "{LoadError.negative_budget}" == "the budget is negative"
   expect "{LoadError.not_a_number(3, "hours")}" == "hours isn't a number in the row at index 3"
+}
+
+type Tenths = Decimal(1)
+type Finest = Decimal(18)
+
+data Long {
+  above: Int where 0 <= it <= 9_007_199_254_740_993,
+  below: Int where -9_007_199_254_740_993 <= it <= 0,
+  short: Tenths where 0 <= it <= 0.3,
+  fine: Finest where 0 <= it <= 4.614779553,
+}
+
+test "a sum never shows a sensitivity that's under its bound" {
+  (field, shown) = each(
+    ("above", 9_007_199_254_740_994.0),
+    ("below", 9_007_199_254_740_994.0),
+    ("short", 0.3),
+    ("fine", 4.614779553),
+  )
+
+  var survey = Dataset<Long>.new(List<Long>(), 10_000_000)
+  expect survey.sum(field, million).sum.sensitivity == shown
 }
