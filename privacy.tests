@@ -1,3 +1,8 @@
+import clock { FakeRandom }
+import random
+
+with Random = FakeRandom { seed: 7 }
+
 // The proof of a mean assumes these two things, so they're tried on any bounds and any noise.
 test "the bounds stay in order as numbers, and a mean is a number between them" (
   bounds: Bounds,
@@ -7,4 +12,42 @@ test "the bounds stay in order as numbers, and a mean is a number between them" 
   low = bounds.grid.to_number(F64(bounds.low))
   high = bounds.grid.to_number(F64(bounds.high))
   expect low <= mean_of(steps, F64(people), bounds) <= high
+}
+
+fn shown_sensitivity(steps: Int, places: u8) -> F64 {
+  bounds = Bounds { low: 0, high: steps, grid: :decimal(places) }
+  measure_sum(Tally.new(bounds, []), 1).0.sensitivity
+}
+
+// Returns how many whole steps there are in a number, by all of its exact digits.
+fn whole_steps(number: F64, places: u8) -> i128 {
+  (whole, fraction) = number.to_fixed(100).cut('.')
+  i128.parse("{whole}{(fraction else "")[..places]}")
+}
+
+test "a bound of over 15 digits shows as the least F64 that isn't under it" (seed: u64) {
+  places = u8(each(0..=18))
+  var rng = random.new(seed)
+  for most in [2 * Int(10).pow(15), Int(10).pow(16), Int(10).pow(17), Int.max_value()] {
+    drawn = most - rng.below(most - Int(10).pow(15))
+
+    // A Decimal's last zeros aren't among its digits.
+    steps = if places > 0 and drawn % 10 == 0 { drawn - 1 } else { drawn }
+    shown = shown_sensitivity(steps, places)
+    expect whole_steps(shown.nextafter(0.0), places) < steps <= whole_steps(shown, places)
+  }
+}
+
+test "a shorter bound shows as itself, or as the next F64 if it's over 15 digits in steps" (
+  seed: u64,
+) {
+  places = u8(each(0..=18))
+  var rng = random.new(seed)
+  for digits in 1..=15 {
+    zeros = rng.below(min(places, 18 - digits) + 1)
+    steps = rng.below(Int(10).pow(digits)) * Int(10).pow(zeros)
+    written = F64.from_decimal(steps, -Int(places))
+    most = if steps < Int(10).pow(15) { written } else { written.nextafter(1e99) }
+    expect written <= shown_sensitivity(steps, places) <= most
+  }
 }
