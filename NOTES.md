@@ -30,6 +30,7 @@
 - A type is also refused if it's a tuple, if it only holds a record (as a Box or a `distinct` type does), if a field's bounds allow no value, or if a bound is infinite or more than 2^63 - 1 steps from zero.
 - Values and noise are whole numbers of steps (the discrete Laplace distribution), since floating-point noise leaks. A step is 1 for an integer, the last place for a Decimal, and the last binary digit of the larger bound for a float.
 - Values are read and released as F64s, so they keep about 16 digits. Float bounds near 1e308 are accepted, and a sum beyond 1.8e308 is shown as infinite, though its mean is still right.
+- A release rounds its sensitivity up to an F64, except that a bound of up to 15 digits counts as the F64 that prints as it, such as 0.3. A Decimal's may be one F64 higher if it's over 2^53 steps.
 - A raw value is rounded to the nearest step. An infinity is clamped, and a NaN fails the load.
 - A value of none is left out of its field's sum and count.
 - A Duration isn't numeric, and a value inside a list or a nested record isn't a field. Neither can be queried or grouped by.

@@ -243,6 +243,8 @@ Besides the shape of the noise, and converting to and from steps:
 - Working out a float's bounds from its ranges.
 - That the sensitivity of a float or a Decimal covers a constant whose digits aren't its exact value,
   and is little more than it needs to be. NOTES.md says how clamping treats such a constant.
+- That the sensitivity which a release shows is never under the bound, once it's an F64. A bound of
+  up to 15 digits counts as the F64 that prints as it.
 - That a value too large for an Int goes to the *nearer* bound.
 - That loading takes time in proportion to the number of values, and that a table of 1,000 cells
   over a million records takes under a second (about 0.1 s).

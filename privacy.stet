@@ -401,10 +401,9 @@ fn measure_count(tally: Tally, cost: Cost) -> Measurement {
 
 // Returns the noisy sum, and the same in steps.
 fn measure_sum(tally: Tally, cost: Cost) -> (Measurement, i128) {
-  grid = tally.bounds.grid
   steps = tally.noisy_sum(cost)
-  sensitivity = grid.to_number(F64(tally.bounds.sensitivity()))
-  (Measurement { value: grid.to_number(F64(steps)), sensitivity, cost }, steps)
+  value = tally.bounds.grid.to_number(F64(steps))
+  (Measurement { value, sensitivity: tally.bounds.shown_sensitivity(), cost }, steps)
 }
 
 // The rest of this file is only for claims.
@@ -476,7 +475,7 @@ spec fn Release.answers(self, statistic: Statistic, field: Str, cost: Epsilon) -
 
 spec fn Measurement.shows_sum(self, steps: i128, bounds: Bounds, cost: Epsilon) -> Bool {
   identical(@value, bounds.grid.to_number(F64(steps)))
-    and identical(@sensitivity, bounds.grid.to_number(F64(bounds.sensitivity())))
+    and identical(@sensitivity, bounds.shown_sensitivity())
     and @cost == cost
 }
 

@@ -2,7 +2,7 @@
 // the same side, the tightest one wins.
 
 import type_parts { Rule }
-import ./bounds { Bounds, Grid, Steps }
+import ./bounds { Bounds, Grid, Steps, float_digits }
 
 pub data Range { low: End?, high: End? }
 
@@ -26,9 +26,6 @@ pub table Problem | explanation: Str {
   no_values       | "has bounds that allow no value"
   bound_too_large | "has a bound that's too large"
 }
-
-// How many binary digits an F64 has.
-const float_digits = 53
 
 // Returns the ranges that the rules put on a field's value. A type's own `it` is named "".
 pub fn ranges_on(name: Str, rules: [Rule]) -> List<Range> {

@@ -81,6 +81,7 @@ data Long {
   below: Int where -9_007_199_254_740_993 <= it <= 0,
   short: Tenths where 0 <= it <= 0.3,
   fine: Finest where 0 <= it <= 4.614779553,
+  open: Finest where 0 <= it < 0.3,
 }
 
 test "a sum never shows a sensitivity that's under its bound" {
@@ -89,6 +90,7 @@ test "a sum never shows a sensitivity that's under its bound" {
     ("below", 9_007_199_254_740_994.0),
     ("short", 0.3),
     ("fine", 4.614779553),
+    ("open", 0.3),
   )
 
   var survey = Dataset<Long>.new(List<Long>(), 10_000_000)
