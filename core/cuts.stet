@@ -5,23 +5,27 @@
 
 import ./bounds { Bounds }
 
-// Who is counted above a cut. The number is to be compared with `Bounds.as_banded`.
-pub type Threshold = everyone | nobody | at_least(F64)
+// The least number from `Bounds.as_banded` that's counted above a cut. As a variant with cases for
+// everyone and nobody, this made a table of 1,000 bands twice as slow.
+pub data Threshold { least: F64 }
+
+const everyone = Threshold { least: -F64.infinity() }
+const nobody = Threshold { least: F64.nan() }
 
 // `is_f32` says that the field is declared or loaded as an F32.
 pub fn Threshold.new(cut: F64, bounds: Bounds, is_f32: Bool) -> Threshold {
   require cut.is_finite()
   claim result.is_for(cut, bounds, is_f32)
 
-  if allows_nothing_from(bounds, cut) { return :nobody }
-  if allows_nothing_under(bounds, cut) { return :everyone }
+  if allows_nothing_from(bounds, cut) { return nobody }
+  if allows_nothing_under(bounds, cut) { return everyone }
 
   var least = cut
 
   // An F32 that's written as 24.9 is a little less than a cut that's written the same way.
   if is_f32 and F64(F32(cut)) < least { least = F64(F32(cut)) }
   if banded_at(cut, bounds, is_f32) is some(banded) and banded < least { least = banded }
-  :at_least(least)
+  Threshold { least }
 }
 
 // Returns what a Decimal is banded as, if it's written as the first step at or above a cut. That
@@ -36,13 +40,7 @@ fn banded_at(cut: F64, bounds: Bounds, is_f32: Bool) -> F64? {
   bounds.as_banded(if is_single { min(written, single) } else { written })
 }
 
-pub fn Threshold.is_reached_by(self, banded: F64) -> Bool {
-  match self {
-    :everyone => true
-    :nobody => false
-    :at_least(least) => banded >= least
-  }
-}
+pub fn Threshold.is_reached_by(self, banded: F64) -> Bool { banded >= @least }
 
 fn allows_nothing_from(bounds: Bounds, cut: F64) -> Bool {
   match bounds.grid {
@@ -103,10 +101,11 @@ pub spec fn may_be_above(banded: F64, cut: F64, bounds: Bounds, is_f32: Bool) ->
       or is_f32 and banded >= F64(F32(cut)))
 }
 
+// A NaN is in no band, and fails the load.
 pub spec fn may_be_below(banded: F64, cut: F64, bounds: Bounds, is_f32: Bool) -> Bool {
   opaque
 
-  not allows_nothing_under(bounds, cut)
+  (banded.is_nan() or not allows_nothing_under(bounds, cut))
     and (allows_nothing_from(bounds, cut) or not reaches(banded, cut, bounds, is_f32))
 }
 
