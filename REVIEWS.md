@@ -1,5 +1,7 @@
 # Reviews
 
+The four bugs below have since been fixed, and so has the first review's gap 5.
+
 ## 2027-01-07, at e9a67a5
 I called the package from a separate program, with about 75 record types: bounds of every spelling,
 open and constant bounds, wrappers, skipped fields, and raw rows of other types. I tried cuts at and

@@ -10,7 +10,7 @@ import ./bounds { Bounds }
 pub data Threshold { least: F64 }
 
 const everyone = Threshold { least: -F64.infinity() }
-const nobody = Threshold { least: F64.nan() }
+const nobody = Threshold { least: F64.nan() }  // No number reaches a NaN.
 
 // `is_f32` says that the field is declared or loaded as an F32.
 pub fn Threshold.new(cut: F64, bounds: Bounds, is_f32: Bool) -> Threshold {

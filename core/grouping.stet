@@ -261,6 +261,7 @@ pub proof fn a_cell_names_the_groups_of_its_people(
   if layout.second is some(second)
       and layout.first.place(first_value) is some(row)
       and second.place(second_value) is some(column) {
+    // A cell's position splits back into the two that it was made from.
     prove cell / second.groups.size == row and cell % second.groups.size == column
   }
 }
