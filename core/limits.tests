@@ -73,3 +73,8 @@ test "what's in a literal is never taken for the condition" {
 
   expect limited_by("name != {literal} and age <= cap and name != {literal}") == "age"
 }
+
+test "text that the compiler would reject doesn't hide a limit either" {
+  odd = each(`"2`, `"(`, `"\`, `"{"`, "😀", "€")
+  expect limited_by(odd) == "" and limited_by("{odd} age") == "age"
+}

@@ -1,5 +1,4 @@
-// Splits the text of a `where` condition into words, and finds the fields that it names. The
-// compiler has accepted the text, so its quotes and brackets all close.
+// Splits the text of a `where` condition into words, and finds the fields that it names.
 
 // A word is a name, a number, a quoted literal or a symbol.
 pub type Term =
@@ -67,7 +66,8 @@ const comparing = ascii_set("<>=!")
 fn words_of(condition: Str) -> List<Str> {
   var words = List<Str>(), at = condition.bytes.skip(0, spaces)
   while at < condition.size {
-    end = word_end(condition, at)
+    // A quote that isn't closed is a word by itself, so that it can't hide what follows.
+    end = word_end(condition, at) else at + 1
     words.push(condition[at..end])
     at = condition.bytes.skip(end, spaces)
   }
@@ -76,7 +76,7 @@ fn words_of(condition: Str) -> List<Str> {
 }
 
 // allow(may-not-terminate): a word inside a literal starts later than the literal does
-fn word_end(text: [u8], at: Int) -> Int {
+fn word_end(text: [u8], at: Int) -> Int? {
   match text[at] {
     '"' | '\'' | '`' => literal_end(text, at)
     '.' => text.skip(at, ".")
@@ -85,11 +85,11 @@ fn word_end(text: [u8], at: Int) -> Int {
     ':' if at == 0 or not name_characters.has(text[at - 1]) => text.skip(at + 1, name_characters)
     first if name_characters.has(first) => text.skip(at, name_characters)
     first if comparing.has(first) => text.skip(at, comparing)
-    else => at + 1
+    else => at + (try text.decode_char(at)).1
   }
 }
 
-fn literal_end(text: [u8], start: Int) -> Int {
+fn literal_end(text: [u8], start: Int) -> Int? {
   is_raw = text[start] == '`'
   size = if is_raw {
     text.skip(start, "`") - start
@@ -106,14 +106,14 @@ fn literal_end(text: [u8], start: Int) -> Int {
   if text[at..].cut('\n').0.trim().is_empty() {
     while not text[at..].starts_with(quote) {
       at = text.skip(at + text[at..].find_or_end('\n'), spaces)
-      if at == text.size { panic("a literal is closed") }
+      if at == text.size { return none }
     }
   }
 
-  while not text[at..].starts_with(quote) {
-    at = match text[at] {
+  while not (try text.slice(at, text.size)).starts_with(quote) {
+    at = match try text.get(at) {
       '\\' if not is_raw => at + 2
-      '{' if quote == `"` => braces_end(text, at)
+      '{' if quote == `"` => try braces_end(text, at)
       else => at + 1
     }
   }
@@ -122,10 +122,10 @@ fn literal_end(text: [u8], start: Int) -> Int {
 }
 
 // An interpolation may have braces and quotes of its own.
-fn braces_end(text: [u8], start: Int) -> Int {
+fn braces_end(text: [u8], start: Int) -> Int? {
   var at = start + 1
-  while text[at] != '}' {
-    at = if text[at] == '{' { braces_end(text, at) } else { word_end(text, at) }
+  while (try text.get(at)) != '}' {
+    at = if text[at] == '{' { try braces_end(text, at) } else { try word_end(text, at) }
   }
 
   at + 1
