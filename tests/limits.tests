@@ -1,7 +1,6 @@
 // The cases that the owner gave for limits. A refusal would stop the build, so those ask for the
 // record's fields at run time.
 
-import arrays
 import clock { FakeRandom }
 import privacy { Dataset, Record }
 import type_parts { Refused }
@@ -69,8 +68,8 @@ data NotNine { age: Age where 0 <= it <= 17 and it != 9, hours: Hours }
 data Joined { age: Age, hours: Hours } where age <= 17 and hours <= 20
 data Listed { age: Age, hours: Hours } where age <= 17, hours <= 20
 
-fn age_and_hours<R: Record>() -> [(F64, F64); 2] {
-  arrays.map(["age", "hours"], field => summed<R, Person>(Person { age: 100, hours: 70 }, field))
+fn age_and_hours<R: Record>() -> List<(F64, F64)> {
+  ["age", "hours"].map(field => summed<R, Person>(Person { age: 100, hours: 70 }, field))
 }
 
 test "a limit that narrows a record, or is joined to another condition, is refused" {
