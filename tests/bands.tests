@@ -2,7 +2,7 @@
 
 import clock { FakeRandom }
 import privacy { Dataset, Grouping, Record }
-import ./survey { million }
+import ./survey { Usd, million }
 
 with Random = FakeRandom { seed: 7 }
 
@@ -60,4 +60,24 @@ test "so is a Decimal with many places" {
 test "a raw F32 stays under a cut that's a step above it" {
   expect counts<Percent, One<F32>>(singles([64.1]), [64.0999995, 64.1, 64.100001])
     == [0.0, 0.0, 1.0, 0.0]
+}
+
+data Positive { x: Int where 0 < it <= 10 }
+data Change { x: Usd where -10 <= it <= 10 }
+
+test "nobody is counted under a cut at the first value that an open lower bound allows" {
+  expect counts<Positive, One<Int>>([One { x: -5 }], [0.0, 1.0]) == [0.0, 0.0, 1.0]
+}
+
+test "a cut between two steps below zero isn't rounded" {
+  rows = [Change { x: -0.01 }, Change { x: 0 }, Change { x: 0.01 }]
+  expect counts<Change, Change>(rows, [-0.005, 0.0]) == [1.0, 0.0, 2.0]
+}
+
+data Single { x: F32 where 0 <= it <= 80 }
+data Double { x: F64 where 0 <= it <= 80 }
+
+test "a cut takes in the F32 that's nearest to it, but not an F64 that's as near" {
+  expect counts<Single, Single>([Single { x: 40.0 }], [40.000001]) == [0.0, 1.0]
+  expect counts<Double, Double>([Double { x: 40.0 }], [40.000001]) == [1.0, 0.0]
 }

@@ -99,3 +99,40 @@ test "a condition on the raw rows is ignored" {
   expect summed<Uncapped, CappedRow>(CappedRow { pay: 400 }, "pay") == (400.0, 100_000.0)
   expect summed<Person, Child>(Person { age: 9, hours: 0 }, "age") == (9.0, 120.0)
 }
+
+type SmallPay = Usd where 0 <= it <= 100
+
+data Loose { pay: SmallPay where it <= Usd(500) }
+data LooseFirst { pay: SmallPay where it <= Usd(500), visits: Int where it >= 0 }
+data UnboundedFirst { visits: Int where it >= 0, pay: SmallPay where it <= Usd(500) }
+
+test "a limit that can't be read is refused even if another bound is tighter" {
+  expect_refused<Loose>("Loose.pay", "it <= Usd(500)")
+}
+
+fn refusal<R: Record>() -> Text {
+  _ = R.fields() catch refused { return refused.message }
+  "accepted"
+}
+
+test "a refusal names the first field that has a problem, of whichever kind" {
+  expect_refused<LooseFirst>("LooseFirst.pay", "it <= Usd(500)")
+  expect refusal<UnboundedFirst>().starts_with("UnboundedFirst.visits has no upper bound. ")
+}
+
+const highest = 99.9
+
+data ByNumber { x: F64 } where 0 <= x <= 99.9
+data ByName { x: F64 } where 0 <= x <= highest
+data WithAt { x: F64 } where 0 <= @x <= 99.9
+data WithSelf { x: F64 } where 0 <= @x <= 99.9
+data RawX { x: F64 = 0.0 }
+
+fn sensitivity<R: Record>() -> F64 { summed<R, RawX>(RawX {}, "x").1 }
+
+test "a constant raises a float's sensitivity, and `@x` and `self.x` are taken to name one" {
+  expect sensitivity<ByNumber>() == 99.9
+  expect sensitivity<ByName>() == 99.9000015258789
+  expect sensitivity<WithAt>() == 99.9000015258789
+  expect sensitivity<WithSelf>() == 99.9000015258789
+}

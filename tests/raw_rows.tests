@@ -1,6 +1,6 @@
 import clock { FakeRandom }
-import privacy { Dataset }
-import ./survey { Response, lavish }
+import privacy { Dataset, Grouping }
+import ./survey { Person, Response, lavish, million, three_smokers }
 
 with Random = FakeRandom { seed: 7 }
 
@@ -28,6 +28,30 @@ test "a field that only the raw rows have can't be queried" {
 test "a NaN is refused when it's loaded" {
   rows = [RawRow {}, RawRow { hours: F64.nan() }]
   expect Dataset<Response>.from_raw(rows, 1) fails :not_a_number(1, "hours")
+}
+
+// Person declares age before hours, and has no weight.
+data Measured { hours: F64 = 1.0, age: F64 = 1.0, weight: F64 = 1.0 }
+
+test "a NaN is refused after a negative budget, and by the order of the record's fields" {
+  rows = [Measured { hours: F64.nan() }, Measured { age: F64.nan() }]
+  expect Dataset<Person>.from_raw(rows, 10_000_000) fails error
+    and "{error}" == "age isn't a number in the row at index 1"
+  expect Dataset<Person>.from_raw(rows, -1) fails error and "{error}" == "the budget is negative"
+}
+
+test "a NaN in a field that only the raw rows have is ignored" {
+  expect Dataset<Person>.from_raw([Measured { weight: F64.nan() }], 10_000_000) succeeds
+}
+
+type Smoker = Person where it.smokes
+
+test "a type that narrows a record loads that record's rows, and keeps all of its groups" {
+  var survey = Dataset<Smoker>.from_raw(three_smokers, 10_000_000)
+  expect "{survey.mean("hours", million)}" == "mean of hours: 20 (cost 1000000.000000)"
+
+  ages = survey.tabulate(:sum("age"), [Grouping { field: "smokes" }], million)
+  expect ages.cells.map(cell => cell.value) == [0.0, 120.0]
 }
 
 // Counts how often a sum of ages comes out above a threshold.

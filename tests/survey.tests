@@ -39,3 +39,13 @@ pub fn releases(survey: Dataset<Response>) -> List<Release> {
 
 // tables.tests has a type with this name and these cases too.
 pub type Region = north | south | east
+
+pub type Hours = Int where 0 <= it <= 80
+
+pub data Person { region: Region, smokes: Bool, age: Int where 0 <= it <= 120, hours: Hours? }
+
+pub const three_smokers = [
+  Person { region: :north, smokes: true, age: 20, hours: 10 },
+  Person { region: :north, smokes: true, age: 40, hours: 30 },
+  Person { region: :south, smokes: true, age: 60, hours: none },
+]

@@ -311,3 +311,24 @@ test "with a minimum, a sum shares its cost with a count, and shows both" {
   expect survey.tabulate_with_minimum(hours, regions, 0.000002, 2) succeeds
   expect survey.tabulate(hours, regions, 0.000001).minimum is none
 }
+
+test "with a minimum of none, a sum has the whole cost and no count" {
+  var survey = Dataset<elsewhere.Person>.new(elsewhere.three_smokers, 10_000_000)
+  sums = survey.tabulate_with_minimum(:sum("hours"), [by("region")], million, none)
+  expect shown(sums) == [40.0, 0.0, 0.0] and sums.minimum is none
+  expect sums.cells.all(cell => cell.count is none and cell.sum?.cost == million)
+  expect survey.tabulate_with_minimum(:sum("hours"), [by("region")], 0.000001, none) succeeds
+}
+
+test "with a minimum, a sum gets the odd millionth, and its entry prints the whole cost" {
+  var survey = Dataset<elsewhere.Person>.new(elsewhere.three_smokers, 10_000_000)
+  north = survey.tabulate_with_minimum(:sum("hours"), [by("region")], 1_000_000.000001, 1).cells[0]
+  expect north.sum?.cost == 500_000.000001
+  expect north.count == Measurement { value: 2.0, sensitivity: 1.0, cost: 500_000 }
+  expect "{survey.ledger[0]}" == """
+    table of sum of hours (cost 1000000.000001, minimum 1)
+    sum of hours for region north: 40
+    sum of hours for region south: (withheld)
+    sum of hours for region east: (withheld)
+    """
+}
