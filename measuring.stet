@@ -1,0 +1,84 @@
+// Draws noisy figures from a tally, and works out an answer from those alone.
+
+part of privacy
+
+// A sum or a count with noise in it. The noise has a scale of sensitivity / cost.
+pub data Measurement { value: F64, sensitivity: F64, cost: Epsilon }
+
+fn measure(tally: Tally, statistic: Statistic, field: Str, cost: Cost) -> Release {
+  match statistic {
+    :sum => {
+      (sum, _) = measure_sum(tally, cost)
+      Release { statistic, field, value: sum.value, cost, sum, count: none }
+    }
+    :mean => {
+      (sum, steps, count) = measure_sum_and_count(tally, cost)
+      value = mean_of(steps, count.value, tally.bounds)
+      Release { statistic, field, value, cost, sum, count }
+    }
+  }
+}
+
+// Noise can take a count to zero or below, and a mean out of bounds. Refusing to answer then would
+// reveal something at no cost, so the mean is made sensible, using only the noisy figures.
+fn mean_of(steps: i128, count: F64, bounds: Bounds) -> F64 {
+  // Whatever the noise was, it's a value that the field could have.
+  spec lowest = bounds.grid.to_number(F64(bounds.low))
+  spec highest = bounds.grid.to_number(F64(bounds.high))
+
+  claim if lowest <= highest { not result < lowest and not result > highest }
+  claim is_mean_of(result, steps, count, bounds)
+
+  low = bounds.grid.to_number(F64(bounds.low))
+  high = bounds.grid.to_number(F64(bounds.high))
+  (sum, people) = (bounds.grid.to_number(F64(steps)), max(count, 1.0))
+
+  // A sum that's too large to show still fits in steps.
+  mean = if sum.is_finite() { sum / people } else { bounds.grid.to_number(F64(steps) / people) }
+  mean.clamp(low, high)
+}
+
+// Returns the noisy sum, the same in steps, and the noisy count.
+fn measure_sum_and_count(tally: Tally, cost: Cost) -> (Measurement, i128, Measurement) {
+  count = measure_count(tally, Cost.units(cost.units / 2))
+  (sum, steps) = measure_sum(tally, cost - count.cost)
+  (sum, steps, count)
+}
+
+fn measure_count(tally: Tally, cost: Cost) -> Measurement {
+  Measurement { value: F64(tally.noisy_count(cost)), sensitivity: 1.0, cost }
+}
+
+// Returns the noisy sum, and the same in steps.
+fn measure_sum(tally: Tally, cost: Cost) -> (Measurement, i128) {
+  steps = tally.noisy_sum(cost)
+  value = tally.bounds.grid.to_number(F64(steps))
+  (Measurement { value, sensitivity: tally.bounds.shown_sensitivity(), cost }, steps)
+}
+
+// The rest of this file is only for claims.
+
+spec fn Measurement.shows_sum(self, steps: i128, bounds: Bounds, cost: Epsilon) -> Bool {
+  identical(@value, bounds.grid.to_number(F64(steps)))
+    and identical(@sensitivity, bounds.shown_sensitivity())
+    and @cost == cost
+}
+
+spec fn Measurement.shows_count(self, people: i128, cost: Epsilon) -> Bool {
+  identical(@value, F64(people)) and @sensitivity == 1.0 and @cost == cost
+}
+
+// The prover can't follow how steps become numbers, so it's only tested that the bounds stay in
+// order and that the quotient is a number.
+spec fn is_mean_of(value: F64, steps: i128, count: F64, bounds: Bounds) -> Bool {
+  opaque
+
+  low = bounds.grid.to_number(F64(bounds.low))
+  high = bounds.grid.to_number(F64(bounds.high))
+  sum = bounds.grid.to_number(F64(steps))
+  people = if count < 1.0 { 1.0 } else { count }
+  quotient = if sum.is_finite() { sum / people } else { bounds.grid.to_number(F64(steps) / people) }
+  if low <= high and not quotient.is_nan() {
+    value == if quotient < low { low } else if quotient > high { high } else { quotient }
+  }
+}
