@@ -5,18 +5,44 @@ part of privacy
 // A sum or a count with noise in it. The noise has a scale of sensitivity / cost.
 pub data Measurement { value: F64, sensitivity: F64, cost: Epsilon }
 
-fn measure(tally: Tally, statistic: Statistic, field: Str, cost: Cost) -> Release {
-  match statistic {
-    :sum => {
-      (sum, _) = measure_sum(tally, cost)
-      Release { statistic, field, value: sum.value, cost, sum, count: none }
+// The ways to measure a tally. Each noisy figure that's drawn costs at least a millionth.
+table Method     | least_cost: Epsilon {
+  count          | 0.000001
+  sum            | 0.000001
+  sum_with_count | 0.000002
+  mean           | 0.000002
+}
+
+// An answer, and the noisy figures that it was worked out from.
+data Figures { value: F64, sum: Measurement?, count: Measurement? }
+
+fn measure(tally: Tally, method: Method, cost: Cost) -> Figures {
+  match method {
+    :count => {
+      count = measure_count(tally, cost)
+      Figures { value: count.value, sum: none, count }
     }
-    :mean => {
-      (sum, steps, count) = measure_sum_and_count(tally, cost)
-      value = mean_of(steps, count.value, tally.bounds)
-      Release { statistic, field, value, cost, sum, count }
+    :sum => {
+      sum = Measurement.of_sum(tally.noisy_sum(cost), tally.bounds, cost)
+      Figures { value: sum.value, sum, count: none }
+    }
+    :sum_with_count | :mean => {
+      count = measure_count(tally, Cost.units(cost.units / 2))
+      steps = tally.noisy_sum(cost - count.cost)
+      sum = Measurement.of_sum(steps, tally.bounds, cost - count.cost)
+      value = if method is :mean { mean_of(steps, count.value, tally.bounds) } else { sum.value }
+      Figures { value, sum, count }
     }
   }
+}
+
+fn measure_count(tally: Tally, cost: Cost) -> Measurement {
+  Measurement { value: F64(tally.noisy_count(cost)), sensitivity: 1.0, cost }
+}
+
+fn Measurement.of_sum(steps: i128, bounds: Bounds, cost: Epsilon) -> Measurement {
+  value = bounds.grid.to_number(F64(steps))
+  Measurement { value, sensitivity: bounds.shown_sensitivity(), cost }
 }
 
 // Noise can take a count to zero or below, and a mean out of bounds. Refusing to answer then would
@@ -38,25 +64,14 @@ fn mean_of(steps: i128, count: F64, bounds: Bounds) -> F64 {
   mean.clamp(low, high)
 }
 
-// Returns the noisy sum, the same in steps, and the noisy count.
-fn measure_sum_and_count(tally: Tally, cost: Cost) -> (Measurement, i128, Measurement) {
-  count = measure_count(tally, Cost.units(cost.units / 2))
-  (sum, steps) = measure_sum(tally, cost - count.cost)
-  (sum, steps, count)
-}
-
-fn measure_count(tally: Tally, cost: Cost) -> Measurement {
-  Measurement { value: F64(tally.noisy_count(cost)), sensitivity: 1.0, cost }
-}
-
-// Returns the noisy sum, and the same in steps.
-fn measure_sum(tally: Tally, cost: Cost) -> (Measurement, i128) {
-  steps = tally.noisy_sum(cost)
-  value = tally.bounds.grid.to_number(F64(steps))
-  (Measurement { value, sensitivity: tally.bounds.shown_sensitivity(), cost }, steps)
-}
-
 // The rest of this file is only for claims.
+
+// Returns true if a sum and a count get half of the cost each, and the sum any odd millionth.
+spec fn share_cost(sum: Measurement, count: Measurement?, cost: Epsilon) -> Bool {
+  count is some(people)
+    and sum.cost + people.cost == cost
+    and 0 <= sum.cost.units - people.cost.units <= 1
+}
 
 spec fn Measurement.shows_sum(self, steps: i128, bounds: Bounds, cost: Epsilon) -> Bool {
   identical(@value, bounds.grid.to_number(F64(steps)))

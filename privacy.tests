@@ -16,7 +16,7 @@ test "the bounds stay in order as numbers, and a mean is a number between them" 
 
 fn shown_sensitivity(steps: Int, places: u8) -> F64 {
   bounds = Bounds { low: 0, high: steps, grid: :decimal(places) }
-  measure_sum(Tally.new(bounds, []), 1).0.sensitivity
+  Measurement.of_sum(0, bounds, 1).sensitivity
 }
 
 // Returns how many whole steps there are in a number, by all of its exact digits.

@@ -2,13 +2,15 @@
 
 part of privacy
 
-// Each noisy figure costs at least a millionth, and a mean needs two of them.
 pub table Statistic | least_cost: Epsilon {
-  sum               | 0.000001
-  mean              | 0.000002
+  sum               | Method.sum.least_cost
+  mean              | Method.mean.least_cost
 }
 
-const least_count_cost: Epsilon = 0.000001
+table Statistic.method(self) -> Method {
+  :sum  => :sum
+  :mean => :mean
+}
 
 // A plain sum or mean. All of it is safe to publish.
 pub data Release {
@@ -147,7 +149,7 @@ pub fn Dataset.count(edit self, cost: Epsilon) -> Measurement fails QueryError u
       and every Tally.noisy_count(_, _) returned people { result.shows_count(people, cost) }
   }
 
-  reservation = reserve(edit @budget, cost, least_count_cost)
+  reservation = reserve(edit @budget, cost, Method.count.least_cost)
   count = measure_count(@everyone, reservation.cost)
   @budget.commit(take reservation)
   @ledger.push(:count(count))
@@ -170,7 +172,9 @@ fn answer(
   proved require reservation.cost >= statistic.least_cost
 
   tally = tallies.get(field) else fail :unknown_field(field)
-  measure(tally, statistic, field, reservation.cost)
+  Figures { value, sum, count } = measure(tally, statistic.method(), reservation.cost)
+  drawn = sum else panic("a sum or a mean draws a sum")
+  Release { statistic, field, value, cost: reservation.cost, sum: drawn, count }
 }
 
 // The rest of this file is only for claims.
@@ -184,9 +188,7 @@ spec fn Dataset.can_answer(self, statistic: Statistic, field: Str, cost: Epsilon
 spec fn Release.answers(self, statistic: Statistic, field: Str, cost: Epsilon) -> Bool {
   @statistic == statistic and @field == field and @cost == cost and match statistic {
     :sum => @count is none and @sum.cost == cost
-    :mean => @count is some(count)
-      and @sum.cost + count.cost == cost
-      and 0 <= @sum.cost.units - count.cost.units <= 1
+    :mean => share_cost(@sum, @count, cost)
   }
 }
 

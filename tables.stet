@@ -45,7 +45,11 @@ MinimumTooSmall is Shown {
 
 Query is Shown {
   fn text(self) -> Text {
-    if @summed() is some((statistic, field)) { "{statistic} of {field}" } else { "count" }
+    match self {
+      :count => "count"
+      :sum(field) => "sum of {field}"
+      :mean(field) => "mean of {field}"
+    }
   }
 }
 
@@ -61,19 +65,20 @@ Table is Shown {
   }
 }
 
-// Returns the plain query that each cell answers, or none for a count.
-fn Query.summed(self) -> (Statistic, Str)? {
+fn Query.summed_field(self) -> Str? {
   match self {
     :count => none
-    :sum(field) => (:sum, field)
-    :mean(field) => (:mean, field)
+    :sum(field) | :mean(field) => field
   }
 }
 
-fn Query.least_cost(self, minimum: Int?) -> Cost {
-  // To be compared with a minimum, a sum needs a count too, as a mean does.
-  if self is :sum(_) and minimum is not none { return Statistic.mean.least_cost }
-  if @summed() is some((statistic, _)) { statistic.least_cost } else { least_count_cost }
+// Says how each cell is measured. A sum needs a count if there's a minimum to compare that with.
+fn Query.method(self, minimum: Int?) -> Method {
+  match self {
+    :count => :count
+    :sum(_) => if minimum is none { :sum } else { :sum_with_count }
+    :mean(_) => :mean
+  }
 }
 
 // Releases a cell for each group of one grouping, or for each pair of groups of two.
@@ -186,7 +191,7 @@ pub fn Dataset.tabulate_with_minimum(
     }
   }
 
-  reservation = reserve(edit @budget, cost, query.least_cost(minimum))
+  reservation = reserve(edit @budget, cost, query.method(minimum).least_cost)
   cells = answer_cells(@tallies, @keys, @columns, query, by, minimum, reservation) catch error {
     @budget.cancel(take reservation)
     fail error
@@ -208,9 +213,9 @@ fn answer_cells(
   minimum: Int?,
   reservation: Reservation,
 ) -> List<Cell> fails QueryError | GroupingError | MinimumTooSmall {
-  proved require reservation.cost >= query.least_cost(minimum)
+  proved require reservation.cost >= query.method(minimum).least_cost
 
-  if query.summed() is some((_, field)) and not tallies.has(field) {
+  if query.summed_field() is some(field) and not tallies.has(field) {
     fail QueryError.unknown_field(field)
   }
 
@@ -238,7 +243,7 @@ fn tally_cells(
 ) -> List<Tally> {
   claim are_totals_for(result, tallies, columns, query, layout)
 
-  if query.summed() is some((_, field)) {
+  if query.summed_field() is some(field) {
     columns.sum_by(layout, field, tallies[field].bounds)
   } else {
     columns.count_by(layout)
@@ -252,7 +257,7 @@ fn measure_cell(
   cost: Cost,
   minimum: Int?,
 ) -> Cell {
-  proved require cost >= query.least_cost(minimum)
+  proved require cost >= query.method(minimum).least_cost
   claim identical(result.groups, old groups) and result.cost == cost
 
   // It draws each figure once, from this tally, and those together use the cost.
@@ -278,16 +283,8 @@ fn measure_cell(
     result.count is some(count) and count.shows_count(people, paid)
   }
 
-  if query is :sum(_) and minimum is not none {
-    (sum, _, count) = measure_sum_and_count(tally, cost)
-    Cell { groups, value: sum.value, cost, sum, count }
-  } else if query.summed() is some((statistic, field)) {
-    Release { value, sum, count, .. } = measure(tally, statistic, field, cost)
-    Cell { groups, value, cost, sum, count }
-  } else {
-    count = measure_count(tally, cost)
-    Cell { groups, value: count.value, cost, sum: none, count }
-  }
+  Figures { value, sum, count } = measure(tally, query.method(minimum), cost)
+  Cell { groups, value, cost, sum, count }
 }
 
 // This goes by the noisy count, which has been paid for. The exact one would say for certain
@@ -313,15 +310,14 @@ spec fn Cell.answers(self, query: Query, minimum: Int?) -> Bool {
       and @count is some(count)
       and count.cost == @cost
       and identical(value, count.value)
-    :sum(field) if minimum is not none => @sum is some(sum) and identical(value, sum.value) and {
-      plain = Release { statistic: :mean, field, value, cost: @cost, sum, count: @count }
-      plain.answers(:mean, field, @cost)
-    }
-    :sum(field) | :mean(field) => @sum is some(sum) and {
-      statistic: Statistic = if query is :sum(_) { :sum } else { :mean }
-      plain = Release { statistic, field, value, cost: @cost, sum, count: @count }
-      plain.answers(statistic, field, @cost) and if query is :sum(_) { identical(value, sum.value) }
-    }
+    :sum(_) => @sum is some(sum)
+      and identical(value, sum.value)
+      and if minimum is none {
+        @count is none and sum.cost == @cost
+      } else {
+        share_cost(sum, @count, @cost)
+      }
+    :mean(_) => @sum is some(sum) and share_cost(sum, @count, @cost)
   }
 }
 
