@@ -3,6 +3,8 @@
 // Values are counted in whole steps, so that sums and noise are exact. Rounding in a sum of floats
 // could let one person move it by more than the sensitivity.
 
+part shown_sensitivity
+
 // A number of steps. The range is symmetric, so that every magnitude fits too.
 pub type Steps = Int where it > Int.min_value()
 
@@ -72,49 +74,4 @@ pub fn Bounds.sensitivity(self) -> Int {
   claim result >= 0 and (result == @high or result == -@low or result == @reach)
 
   max(max(@low.abs(), @high.abs()), @reach)
-}
-
-// Returns the sensitivity as a release shows it, which rounding mustn't make any smaller.
-pub fn Bounds.shown_sensitivity(self) -> F64 {
-  steps = @sensitivity()
-  plain = @grid.to_number(F64(steps))
-  :decimal(places) = @grid else return plain  // A float's is exact.
-
-  bound = max(@low.abs(), @high.abs())
-  max(plain, short_form(bound, places) else rounded_up(steps, places))
-}
-
-// Returns the F64 that prints as a bound of up to 15 digits, which may be a little less than that.
-fn short_form(bound: Int, places: u8) -> F64? {
-  nearest = F64.from_decimal(bound, -Int(places))
-  if has_up_to_15_digits(bound, places) { return nearest }
-
-  // An open bound is written as the next step, which an F64 may not tell from this one.
-  next = try bound.checked_add(1)
-  is_open = has_up_to_15_digits(next, places) and F64.from_decimal(next, -Int(places)) == nearest
-  if is_open { nearest } else { none }
-}
-
-// Returns the least F64 that isn't under this many steps.
-fn rounded_up(steps: Int, places: u8) -> F64 {
-  nearest = F64.from_decimal(steps, -Int(places))
-  if whole_steps_in(nearest, places) < steps { nearest.nextafter(F64.infinity()) } else { nearest }
-}
-
-// The zeros that end a fraction don't count.
-fn has_up_to_15_digits(steps: Int, places: u8) -> Bool {
-  var digits = steps
-  for _ in 0..places {
-    if digits % 10 == 0 { digits /= 10 }
-  }
-
-  digits < 1_000_000_000_000_000
-}
-
-// Unlike `Grid.to_steps`, this is exact. It rounds down.
-fn whole_steps_in(number: F64, places: u8) -> i128 {
-  (fraction, exponent) = number.frexp()
-  scaled = i128(fraction.ldexp(float_digits)) * Int(10).pow(places)
-  shift = exponent - float_digits
-  if shift >= 0 { scaled << shift } else { scaled >> -shift }
 }

@@ -1,22 +1,7 @@
-import clock { FakeRandom }
 import random
 
-with Random = FakeRandom { seed: 7 }
-
-// The proof of a mean assumes these two things, so they're tried on any bounds and any noise.
-test "the bounds stay in order as numbers, and a mean is a number between them" (
-  bounds: Bounds,
-  steps: i128,
-  people: i128,
-) {
-  low = bounds.grid.to_number(F64(bounds.low))
-  high = bounds.grid.to_number(F64(bounds.high))
-  expect low <= mean_of(steps, F64(people), bounds) <= high
-}
-
 fn shown_sensitivity(steps: Int, places: u8) -> F64 {
-  bounds = Bounds { low: 0, high: steps, grid: :decimal(places) }
-  Measurement.of_sum(0, bounds, 1).sensitivity
+  Bounds { low: 0, high: steps, grid: :decimal(places) }.shown_sensitivity()
 }
 
 // Returns how many whole steps there are in a number, by all of its exact digits.
@@ -40,7 +25,7 @@ test "a bound of over 15 digits is rounded up, and no further than it has to be"
   }
 }
 
-test "a shorter bound shows as itself, or as the next F64 if it's over 15 digits in steps" (
+test "a bound of up to 15 digits shows as itself, or the next F64 if its steps have more" (
   seed: u64,
 ) {
   places = u8(each(0..=18))
