@@ -4,7 +4,7 @@ const survey = Set.of(["age", "hours", "name", "else"].map(name => Text(name)))
 
 fn limited_by(source: Str, scope: Scope = :record(survey)) -> Text {
   rule = Rule { message: none, source, range: none }
-  unread_limits([rule], scope).map(limit => limit.field).join(" ")
+  limits_in([rule], scope).map(limit => limit.field).join(" ")
 }
 
 test "a condition that can't be read may limit each field that it names" {
@@ -77,4 +77,18 @@ test "what's in a literal is never taken for the condition" {
 test "text that the compiler would reject doesn't hide a limit either" {
   odd = each(`"2`, `"(`, `"\`, `"{"`, "😀", "€")
   expect limited_by(odd) == "" and limited_by("{odd} age") == "age"
+}
+
+// Reads a condition that type_parts gives as a range with an upper end.
+fn ranges_from(source: Str, part: Str, unit: type_parts.Unit, scope: Scope) -> Int {
+  high = type_parts.End { words: "17", whole: 17, is_open: false }
+  rule = Rule { message: none, source, range: type_parts.Range { part, unit, low: none, high } }
+  ranges_of(limits_in([rule], scope)).size
+}
+
+test "a range is obeyed on a value or a record, and any other is refused" {
+  expect ranges_from("it <= 17", "", :number, :value("age")) == 1
+  expect ranges_from("age <= 17", "age", :number, :record(survey)) == 1
+  expect ranges_from("it.age <= 17", "age", :number, :narrowed(survey)) fails UnreadLimit { .. }
+  expect ranges_from("name.size <= 17", "name", :bytes, :record(survey)) fails UnreadLimit { .. }
 }

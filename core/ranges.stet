@@ -1,7 +1,6 @@
 // Works out a field's bounds from the ranges in its `where` conditions. Where several ranges limit
 // the same side, the tightest one wins.
 
-import type_parts { Rule }
 import ./bounds { Bounds, Grid, Steps, float_digits }
 
 pub data Range { low: End?, high: End? }
@@ -27,33 +26,11 @@ pub table Problem | explanation: Str {
   bound_too_large | "has a bound that's too large"
 }
 
-// Returns the ranges that the rules put on a field's value. A type's own `it` is named "".
-pub fn ranges_on(name: Str, rules: [Rule]) -> List<Range> {
-  spec subject = if name == "" { "it" } else { name }
-
-  claim if not rules.any(rule => names_a_constant(rule.source, subject)) { are_literal(result) }
-
-  rules.filter_map(rule => {
-    range = try rule.range
-    if range.part != name or range.unit is not :number { return none }
-
-    has_constant = names_a_constant(rule.source, if name == "" { "it" } else { name })
-    Range { low: end_of(range.low, has_constant), high: end_of(range.high, has_constant) }
-  })
-}
-
-const punctuation = ascii_set(" \n<=>().+-")
-
-// Anything that it doesn't know counts as a constant, which can only raise the sensitivity.
-fn names_a_constant(condition: Str, subject: Str) -> Bool {
-  condition.split_in(punctuation).any(word => {
-    word.get(0) is some(first) and not first.is_digit() and word != subject and word != "and"
-  })
-}
-
-fn end_of(given: type_parts.End?, has_constant: Bool) -> End? {
-  type_parts.End { words, whole, is_open } = try given
-  End { words, whole, is_open, is_approximate: has_constant and whole is none }
+// It follows the field's name in a refusal.
+pub Problem is Shown {
+  fn text(self) -> Text {
+    "{@explanation}. Each numeric field needs both bounds, written as in `where 0 <= it <= 120`."
+  }
 }
 
 // For integers and decimals, whose step is their last digit. `parse` reads a bound as steps.
@@ -201,10 +178,12 @@ spec fn has_both_ends(ranges: [Range]) -> Bool {
 }
 
 spec fn are_literal(ranges: [Range]) -> Bool {
-  every range in ranges {
-    (if range.low is some(low) { not low.is_approximate })
-      and if range.high is some(high) { not high.is_approximate }
-  }
+  every range in ranges { range.is_literal() }
+}
+
+pub spec fn Range.is_literal(self) -> Bool {
+  (if @low is some(low) { not low.is_approximate })
+    and if @high is some(high) { not high.is_approximate }
 }
 
 // Returns true if some value within the bounds moves a sum by the whole sensitivity.

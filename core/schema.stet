@@ -4,8 +4,8 @@ part every_kind
 
 import type_parts { Refused, Rule }
 import ./bounds { Bounds }
-import ./limits { unread_limits }
-import ./ranges { ranges_on }
+import ./limits { Limit, UnreadLimit, limits_in, ranges_of }
+import ./ranges { Problem }
 import ./value { Form, Value, is_numeric }
 
 pub data Field { name: Text, bounds: Bounds }
@@ -47,32 +47,27 @@ every record of Value is Record {
       fail Refused { message: "A tuple has no field names to query by." }
     }
 
-    var names = Set<Text>()
-    for part in Self { names.add(part.name) }
-    for name in Self.facts.skipped { names.add(name) }
-    unread =
-      unread_limits(Self.facts.rules, :record(names)) + unread_limits(narrowing, :narrowed(names))
+    names = field_names()
+    on_record = limits_in(Self.facts.rules, :record(names)) + limits_in(narrowing, :narrowed(names))
 
     var found = List<Field>()
     for part<F> in Self {
-      if not is_numeric<F>() { continue }
-
-      limits = F.unread_limits(part.name) + unread.filter(limit => limit.field == part.name)
-      if limits.first() is some(limit) {
-        problem = "may be limited by `{limit.condition}`, which can't be read"
-        message = "{Self.facts.name}.{part.name} {problem}. {limit_advice}"
-        fail Refused { message, at: part.place }
+      numeric = numeric_field<F>(part.name, on_record) catch problem {
+        fail Refused { message: "{Self.facts.name}.{part.name} {problem}", at: part.place }
       }
 
-      declared = F.bounds(ranges_on(part.name, Self.facts.rules)) catch problem {
-        message = "{Self.facts.name}.{part.name} {problem.explanation}. {advice}"
-        fail Refused { message, at: part.place }
-      }
-
-      if declared is some(bounds) { found.push(Field { name: part.name, bounds }) }
+      if numeric is some(field) { found.push(field) }
     }
 
     found
+  }
+
+  // A condition can name a field that's skipped too.
+  fn field_names() -> Set<Text> {
+    var names = Set<Text>()
+    for part in Self { names.add(part.name) }
+    for name in Self.facts.skipped { names.add(name) }
+    names
   }
 
   fn forms() -> Map<Text, Form> {
@@ -135,13 +130,13 @@ every wrapper of Record is Record {
   }
 }
 
-const limit_advice = "Write a limit as a comparison of the field with a number, as in "
-  + "`where 0 <= it <= 500`, or with a constant that's set to one, as in `const cap: Usd = 500`. "
-  + "Put it on the field, its type or the record, and not on a type that narrows the record. "
-  + "Separate it from other conditions with a comma, and not with `and`. "
-  + "If this condition isn't a limit, move it to the raw rows' type, and load those by `from_raw`."
+// Bounds a field by its type's limits and its record's. Returns none if it isn't numeric.
+fn numeric_field<F: Value>(name: Str, on_record: [Limit]) -> Field? fails UnreadLimit | Problem {
+  if not is_numeric<F>() { return none }
 
-const advice = "Each numeric field needs both bounds, written as in `where 0 <= it <= 120`."
+  on_field = limits_in(F.rules(), :value(name)) + on_record.filter(limit => limit.field == name)
+  Field { name, bounds: try F.bounds(ranges_of(on_field)) }
+}
 
 // R's numeric fields, each of which can be read from a Row. A constant is worked out when the
 // program is built, so a refusal stops the build.

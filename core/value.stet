@@ -1,10 +1,9 @@
 // Says, for each type that a field can have, whether it's numeric or a choice, and what its
 // bounds or cases are.
 
-import type_parts { Optional }
+import type_parts { Optional, Rule }
 import ./bounds { Bounds }
-import ./limits { UnreadLimit }
-import ./ranges { End, Problem, Range, decimal_bounds, exact_bounds, float_bounds, ranges_on }
+import ./ranges { End, Problem, Range, decimal_bounds, exact_bounds, float_bounds }
 
 // A Bool, or a variant whose cases hold nothing. The cases are in declared order.
 pub data Choice { type_name: Text, cases: List<Text> }
@@ -13,11 +12,11 @@ pub data Choice { type_name: Text, cases: List<Text> }
 pub data Form { choice: Choice? = none, is_optional: Bool = false, is_f32: Bool = false }
 
 pub trait Value reads {
-  // Returns none if the type isn't numeric. `outer` has the ranges that were declared around it.
-  bounds(outer: [Range]) -> Bounds? fails Problem
+  // Lists the conditions on the type and on each type that it wraps, outermost first.
+  rules() -> List<Rule> { [] }
 
-  // Lists the conditions on a field of this type that may be limits, but that `bounds` leaves out.
-  unread_limits(_field: Str) -> List<UnreadLimit> { [] }
+  // Returns the bounds that these ranges give it, or none if the type isn't numeric.
+  bounds(ranges: [Range]) -> Bounds? fails Problem
 
   form() -> Form { Form {} }
 
@@ -75,37 +74,37 @@ SafeInt is Integer {
 }
 
 every Integer is Value {
-  fn bounds(outer: [Range]) -> Bounds? fails Problem { exact_bounds(outer, 0, Str.to_int) }
+  fn bounds(ranges: [Range]) -> Bounds? fails Problem { exact_bounds(ranges, 0, Str.to_int) }
   fn number(self) -> F64? { Integer.to_float(self) }
 }
 
 // A count is never negative. But its limit of 2^56 isn't the analyst's bound, and would drown every
 // answer in noise.
 Size is Value {
-  fn bounds(outer: [Range]) -> Bounds? fails Problem {
+  fn bounds(ranges: [Range]) -> Bounds? fails Problem {
     zero = End { words: "0", whole: 0, is_open: false }
-    exact_bounds(outer + [Range { low: zero, high: none }], 0, Str.to_int)
+    exact_bounds(ranges + [Range { low: zero, high: none }], 0, Str.to_int)
   }
 
   fn number(self) -> F64? { F64(self) }
 }
 
 every Decimal is Value {
-  fn bounds(outer: [Range]) -> Bounds? fails Problem { decimal_bounds<Self>(outer) }
+  fn bounds(ranges: [Range]) -> Bounds? fails Problem { decimal_bounds<Self>(ranges) }
   fn number(self) -> F64? { F64(self) }
 }
 
 F64 is Value {
-  fn bounds(outer: [Range]) -> Bounds? fails Problem {
-    float_bounds(outer, words => words.to_float())
+  fn bounds(ranges: [Range]) -> Bounds? fails Problem {
+    float_bounds(ranges, words => words.to_float())
   }
 
   fn number(self) -> F64? { self }
 }
 
 F32 is Value {
-  fn bounds(outer: [Range]) -> Bounds? fails Problem {
-    float_bounds(outer, words => F64(try words.to_f32()))
+  fn bounds(ranges: [Range]) -> Bounds? fails Problem {
+    float_bounds(ranges, words => F64(try words.to_f32()))
   }
 
   fn form() -> Form { Form { is_f32: true } }
@@ -113,7 +112,7 @@ F32 is Value {
 }
 
 Bool is Value {
-  fn bounds(_outer: [Range]) -> Bounds? fails Problem { none }
+  fn bounds(_ranges: [Range]) -> Bounds? fails Problem { none }
 
   fn form() -> Form {
     Form { choice: Choice { type_name: "Bool", cases: ["false", "true"] } }
@@ -125,23 +124,22 @@ Bool is Value {
 }
 
 Optional<T: Value> is Value {
-  fn bounds(outer: [Range]) -> Bounds? fails Problem { T.bounds(outer) }
-  fn unread_limits(field: Str) -> List<UnreadLimit> { T.unread_limits(field) }
+  fn rules() -> List<Rule> { T.rules() }
+  fn bounds(ranges: [Range]) -> Bounds? fails Problem { T.bounds(ranges) }
   fn form() -> Form { Form { ..T.form(), is_optional: true } }
   fn number(self) -> F64? { (try self).number() }
 }
 
-// A refined or distinct type adds its own ranges. A wrapper has exactly one part.
+// A refined or distinct type adds its own conditions. A wrapper has exactly one part.
 every wrapper of Value is Value {
-  fn bounds(outer: [Range]) -> Bounds? fails Problem {
-    for _<Inner> in Self { return Inner.bounds(outer + ranges_on("", Self.facts.rules)) }
-    none
+  fn rules() -> List<Rule> {
+    for _<Inner> in Self { return Self.facts.rules + Inner.rules() }
+    []
   }
 
-  fn unread_limits(field: Str) -> List<UnreadLimit> {
-    var found = limits.unread_limits(Self.facts.rules, :value(field))
-    for _<Inner> in Self { found += Inner.unread_limits(field) }
-    found
+  fn bounds(ranges: [Range]) -> Bounds? fails Problem {
+    for _<Inner> in Self { return Inner.bounds(ranges) }
+    none
   }
 
   // A `where` only limits a choice, but any other wrapper makes another type of it.
@@ -163,7 +161,7 @@ every wrapper of Value is Value {
 
 // What a case holds is never read, and may be of a type that the caller can't name.
 every variant of Any is Value {
-  fn bounds(_outer: [Range]) -> Bounds? fails Problem { none }
+  fn bounds(_ranges: [Range]) -> Bounds? fails Problem { none }
 
   fn form() -> Form {
     var cases = List<Text>()
@@ -183,6 +181,6 @@ every variant of Any is Value {
 }
 
 every other type is Value {
-  fn bounds(_outer: [Range]) -> Bounds? fails Problem { none }
+  fn bounds(_ranges: [Range]) -> Bounds? fails Problem { none }
   fn number(self) -> F64? { none }
 }

@@ -1,6 +1,8 @@
 // Each test draws a constant, and finds the largest value that it allows by the language's own
 // comparisons. The sensitivity has to cover that, and be little more.
 
+import ./limits { limits_in, ranges_of }
+
 // Returns the bounds of a `T where 0 <= it <= limit`, or of its mirror image below zero. As
 // type_parts does, it gives the constant as the digits of the F64 that's nearest to its literal.
 fn bounded_by_constant<T: Value>(nearest: F64, is_open: Bool) -> Bounds {
@@ -14,7 +16,7 @@ fn bounded_by_constant<T: Value>(nearest: F64, is_open: Bool) -> Bounds {
 
   range = type_parts.Range { part: "", unit: :number, low, high }
   rule = type_parts.Rule { message: none, source, range }
-  T.bounds(ranges_on("", [rule])) else panic("it's a type of number")
+  T.bounds(ranges_of(limits_in([rule], :value("x")))) else panic("it's a type of number")
 }
 
 fn expect_sensitivity_for(bounds: Bounds, largest: F64) {
