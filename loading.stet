@@ -50,7 +50,7 @@ pub fn Dataset.from_raw<R: Record, Row: Record>(rows: [Row], budget: Epsilon) ->
   }
 
   prove every name, key in keys_of<R, Row> {
-    if key.kind is :number(_, _) { tallies.has(name) }
+    if key.kind is :number(_) { tallies.has(name) }
   }
 
   Dataset {

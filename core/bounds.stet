@@ -29,8 +29,6 @@ pub fn Grid.to_number(self, steps: F64) -> F64 {
   }
 }
 
-pub type Finite = F64 where it.is_finite()
-
 pub data Bounds {
   // Both ends are included.
   low: Steps,
@@ -38,8 +36,6 @@ pub data Bounds {
   grid: Grid,
   // A magnitude that the sensitivity has to cover too, as an approximate bound may allow it.
   reach: Steps = 0,
-  // The most that a float's bounds allow as they're written, which `high` may be rounded from.
-  top: Finite? = none,
 } where low <= high
 
 // Returns the number in steps, or the nearer bound if it's outside them.
@@ -48,21 +44,6 @@ pub fn Bounds.clamp(self, number: F64) -> Int {
   claim if @grid.to_steps(number).to_int() is some(steps) { result == steps.clamp(@low, @high) }
 
   @grid.to_steps(number).to_int_clamped(@low, @high)
-}
-
-// Returns the number that a value is compared with cuts as, which is what it adds to a sum.
-pub fn Bounds.as_banded(self, number: F64) -> F64 {
-  summed = @grid.to_number(F64(@clamp(number)))
-  match @grid {
-    :decimal(_) => summed
-
-    // The binary step that's nearest to 0.1 may be just under it, and so under a cut at 0.1. A
-    // float therefore keeps what rounding took off, though not what clamping did.
-    :binary(_) => {
-      past_bounds = @grid.to_number(F64(@high) + 1.0)
-      max(summed, min(number, past_bounds.nextafter(-F64.infinity())))
-    }
-  }
 }
 
 // Returns the most steps by which adding or removing one record can change a sum.

@@ -1,8 +1,8 @@
 // Checks a table's groupings, and lays out its cells. Nothing here sees a record until the layout
 // is fixed, so neither a cell nor a refusal can depend on one.
 
-import ./cuts { Threshold, may_be_above, may_be_below }
-import ./schema { Key }
+import ./bands { Bands }
+import ./schema { Key, Kind }
 
 // A choice takes no cuts. A numeric field needs at least one, and they make its bands.
 pub data Grouping { field: Text, cuts: List<F64> = [] }
@@ -51,42 +51,50 @@ GroupingError is Shown {
   }
 }
 
-// A grouping that has been checked against its field. It has a threshold for each cut.
-pub data Axis {
-  field: Text,
-  key: Key,
-  cuts: List<F64>,
-  thresholds: List<Threshold>,
-  groups: List<Group>,
-}
+// A grouping that has been checked against its field.
+pub data Axis { field: Text, split: Split, has_blanks: Bool, groups: List<Group> }
+
+// How the values that aren't blank are told apart.
+pub type Split = cases(List<Text>) | bands(Bands)
 
 fn axis_for(keys: Map<Text, Key>, grouping: Grouping) -> Axis fails GroupingError {
   claim succeeds == is_valid(grouping, keys)
   claim if succeeds { result.is_for(grouping, keys) }
 
+  key = keys.get(grouping.field) else fail :cannot_group(grouping.field)
+  split = split_for(key.kind, grouping)
+  var groups = split.groups()
+  if key.has_blanks { groups.push(:blank) }
+  Axis { field: grouping.field, split, has_blanks: key.has_blanks, groups }
+}
+
+fn split_for(kind: Kind, grouping: Grouping) -> Split fails GroupingError {
   Grouping { field, cuts } = grouping
-  key = keys.get(field) else fail :cannot_group(field)
-  var thresholds = List<Threshold>()
-  var groups: List<Group> = match key.kind {
+  match kind {
     :not_in_rows => fail :not_in_rows(field)
     :choice(cases) => {
       if not cuts.is_empty() { fail :cuts_on_a_choice(field) }
-      cases.map(name => Group.choice(name))
+      :cases(cases)
     }
-    :number(bounds, is_f32) => {
+    :number(scale) => {
       if cuts.is_empty() { fail :no_cuts(field) }
       if not cuts.all(cut => cut.is_finite()) { fail :cut_not_finite(field) }
       for at in 1..cuts.size {
         if cuts[at - 1] >= cuts[at] { fail :cuts_not_rising(field) }
       }
 
-      thresholds = cuts.map(cut => Threshold.new(cut, bounds, is_f32))
+      :bands(Bands.new(scale, cuts))
+    }
+  }
+}
+
+fn Split.groups(self) -> List<Group> {
+  match self {
+    :cases(cases) => cases.map(name => Group.choice(name))
+    :bands(Bands { cuts, .. }) => {
       List.filled_by(cuts.size + 1, at => Group.band(cuts.get(at - 1), cuts.get(at)))
     }
   }
-
-  if key.has_blanks { groups.push(:blank) }
-  Axis { field, key, cuts, thresholds, groups }
 }
 
 // Returns the position of a value's group, or none if the field's type has no such value.
@@ -95,14 +103,10 @@ fn Axis.place(self, value: F64?) -> Int? {
     0 <= at < @groups.size and @admits(@groups[at], value)
   }
 
-  number = value else return if @key.has_blanks { @groups.size - 1 } else { none }
-  match @key.kind {
-    :not_in_rows => none
-    :choice(cases) => number.to_int(0, cases.size - 1)
-    :number(bounds, _) => {
-      banded = bounds.as_banded(number)
-      @thresholds.partition_point(threshold => threshold.is_reached_by(banded))
-    }
+  number = value else return if @has_blanks { @groups.size - 1 } else { none }
+  match @split {
+    :cases(cases) => number.to_int(0, cases.size - 1)
+    :bands(bands) => bands.position_of(number)
   }
 }
 
@@ -163,7 +167,7 @@ spec fn is_valid(grouping: Grouping, keys: Map<Text, Key>) -> Bool {
   keys.get(grouping.field) is some(key) and match key.kind {
     :not_in_rows => false
     :choice(_) => cuts.size == 0
-    :number(_, _) => cuts.size > 0
+    :number(_) => cuts.size > 0
       and (every cut in cuts { cut.is_finite() })
       and every at in 1..cuts.size { cuts[at - 1] < cuts[at] }
   }
@@ -179,25 +183,31 @@ pub spec fn Layout.is_for(self, by: [Grouping], keys: Map<Text, Key>) -> Bool {
 
 spec fn Axis.is_for(self, grouping: Grouping, keys: Map<Text, Key>) -> Bool {
   @field == grouping.field
-    and identical(@cuts, grouping.cuts)
-    and keys.get(@field) == @key
+    and keys.get(@field) is some(key)
+    and @has_blanks == key.has_blanks
+    and @split.is_for(key.kind, grouping.cuts)
     and @has_its_groups()
+}
+
+spec fn Split.is_for(self, kind: Kind, cuts: [F64]) -> Bool {
+  match self {
+    :cases(cases) => kind is :choice(declared) and identical(cases, declared)
+    :bands(bands) => kind is :number(scale) and bands.scale == scale and identical(bands.cuts, cuts)
+  }
 }
 
 // Returns true if the groups are the cases or the bands in order, and then any blanks.
 spec fn Axis.has_its_groups(self) -> Bool {
-  answered = @groups.size - if @key.has_blanks { 1 } else { 0 }
-  answered >= 0 and (if @key.has_blanks { @groups[answered] is :blank }) and match @key.kind {
-    :not_in_rows => false
-    :choice(cases) => answered == cases.size
+  answered = @groups.size - if @has_blanks { 1 } else { 0 }
+  answered >= 0 and (if @has_blanks { @groups[answered] is :blank }) and match @split {
+    :cases(cases) => answered == cases.size
       and every at, name in cases { @groups[at] is :choice(shown) and shown == name }
-    :number(bounds, is_f32) => answered == @cuts.size + 1
-      and @thresholds.size == @cuts.size
-      and (every at, cut in @cuts { @thresholds[at].is_for(cut, bounds, is_f32) })
+    :bands(bands) => answered == bands.cuts.size + 1
+      and bands.has_its_thresholds()
       and every at in 0..answered {
         @groups[at] is :band(from, below)
-          and identical(from, @cuts.get(at - 1))
-          and identical(below, @cuts.get(at))
+          and identical(from, bands.cuts.get(at - 1))
+          and identical(below, bands.cuts.get(at))
       }
   }
 }
@@ -205,18 +215,12 @@ spec fn Axis.has_its_groups(self) -> Bool {
 // Returns true if a value of the axis's field belongs in this group.
 spec fn Axis.admits(self, group: Group, value: F64?) -> Bool {
   number = value else return group is :blank
-  match @key.kind {
-    :not_in_rows => false
-    :choice(cases) => group is :choice(name)
+  match @split {
+    :cases(cases) => group is :choice(name)
       and number.to_int() is some(at)
       and 0 <= at < cases.size
       and cases[at] == name
-    :number(bounds, is_f32) => {
-      banded = bounds.as_banded(number)
-      group is :band(from, below)
-        and (if from is some(cut) { may_be_above(banded, cut, bounds, is_f32) })
-        and if below is some(cut) { may_be_below(banded, cut, bounds, is_f32) }
-    }
+    :bands(bands) => group is :band(from, below) and bands.scale.may_be_between(number, from, below)
   }
 }
 

@@ -1,4 +1,5 @@
 import random
+import ./bands { Scale, top_of }
 import ./ranges { End, Range }
 import ./schema { keys_of }
 import ./value { Value }
@@ -163,7 +164,9 @@ fn band_within<T: Value>(
   }
 
   bounds = try (T.bounds([range]) catch :no_values { none })
-  key = Key { kind: :number(bounds, is_raw_f32 or T.form().is_f32), has_blanks: false }
+  top = top_of(bounds, [range], T.form())
+  scale = Scale { bounds, top, is_f32: is_raw_f32 or T.form().is_f32 }
+  key = Key { kind: :number(scale), has_blanks: false }
   raw = if is_raw_f32 { F64(F32(value)) } else { value }
   Layout.new(Map.of_pairs([("x", key)]), [by("x", cuts)]).cell_of(raw, none)
 }

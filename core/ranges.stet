@@ -88,14 +88,7 @@ pub fn float_bounds(ranges: [Range], parse: fn(Str) -> F64?) -> Bounds fails Pro
   (low, high) = tightest(ranges, (end, inward) => float_end(end, inward, parse))
   (_, exponent) = max(low.abs(), high.abs()).frexp()
   grid = Grid.binary(i16(float_digits - exponent))
-  top = ranges.filter_map(range => range.high).map(end => float_top(end, parse)).min()
-  written = Bounds {
-    low: steps_inside(grid, low, 1),
-    high: steps_inside(grid, high, -1),
-    grid,
-    top,
-  }
-
+  written = Bounds { low: steps_inside(grid, low, 1), high: steps_inside(grid, high, -1), grid }
   if not ranges.any(Range.is_approximate) { return written }
 
   (lowest, highest) = tightest(ranges, (end, inward) => {
@@ -108,27 +101,22 @@ pub fn float_bounds(ranges: [Range], parse: fn(Str) -> F64?) -> Bounds fails Pro
 }
 
 // The direction from a bound toward the values that it allows.
-type Inward = Int where it == 1 or it == -1
+pub type Inward = Int where it == 1 or it == -1
 
 fn exact_end(end: End, inward: Inward, parse: fn(Str) -> Int?) -> Steps fails Problem {
   written = parse(end.words) else fail :bound_too_large
   Steps.of(i128(written) + if end.is_open { inward } else { 0 }) else fail :bound_too_large
 }
 
-fn float_end(end: End, inward: Inward, parse: fn(Str) -> F64?) -> F64 fails Problem {
+// Returns the outermost number that one end allows.
+pub fn float_end(end: End, inward: Inward, parse: fn(Str) -> F64?) -> F64 fails Problem {
   // An integer is exact as an F64, though it may not be as the field's own type.
   written = end.whole.map(whole => F64(whole)) else parse(end.words) else fail :bound_too_large
   if not written.is_finite() { fail :bound_too_large }
   if end.is_open { written.nextafter(F64(inward) * F64.infinity()) } else { written }
 }
 
-// An F32's bound stands both for its digits and for the F32 that's nearest to them. A closed bound
-// allows both of those numbers, and an open one allows neither.
-fn float_top(end: End, parse: fn(Str) -> F64?) -> F64 fails Problem {
-  own = float_end(end, -1, parse)
-  double = float_end(end, -1, Str.to_float)
-  if end.is_open { min(own, double) } else { max(own, double) }
-}
+pub fn read_f32(words: Str) -> F64? { F64(try words.to_f32()) }
 
 fn read_units<D: Decimal>(words: Str) -> Int? { D.read(words)?.units }
 

@@ -3,18 +3,19 @@
 part every_kind
 
 import type_parts { Refused, Rule }
+import ./bands { Scale, Top, top_of }
 import ./bounds { Bounds }
 import ./limits { Limit, UnreadLimit, limits_in, ranges_of }
 import ./ranges { Problem }
 import ./value { Form, Value, is_numeric }
 
-pub data Field { name: Text, bounds: Bounds }
+pub data Field { name: Text, bounds: Bounds, top: Top? }
 
 // A field that records may be grouped by.
 pub data Key { kind: Kind, has_blanks: Bool }
 
 pub type Kind =
-  | number(bounds: Bounds, is_f32: Bool)
+  | number(Scale)
   | choice(cases: List<Text>)
   | not_in_rows  // A choice that the raw rows lack, or hold as another type.
 
@@ -135,7 +136,9 @@ fn numeric_field<F: Value>(name: Str, on_record: [Limit]) -> Field? fails Unread
   if not is_numeric<F>() { return none }
 
   on_field = limits_in(F.rules(), :value(name)) + on_record.filter(limit => limit.field == name)
-  Field { name, bounds: try F.bounds(ranges_of(on_field)) }
+  ranges = ranges_of(on_field)
+  bounds = try F.bounds(ranges)
+  Field { name, bounds, top: top_of(bounds, ranges, F.form()) }
 }
 
 // R's numeric fields, each of which can be read from a Row. A constant is worked out when the
@@ -154,8 +157,8 @@ pub const keys_of<R: Record, Row: Record>: Map<Text, Key> =
 
 fn shared_keys(fields: [Field], declared: Map<Text, Form>, raw: Map<Text, Form>) -> Map<Text, Key> {
   claim every name, key in result {
-    if key.kind is :number(bounds, _) {
-      any field in fields { field.name == name and field.bounds == bounds }
+    if key.kind is :number(scale) {
+      any field in fields { field.name == name and field.bounds == scale.bounds }
     }
   }
 
@@ -163,7 +166,11 @@ fn shared_keys(fields: [Field], declared: Map<Text, Form>, raw: Map<Text, Form>)
   for name, form in declared {
     raw_form = raw.get(name) else Form {}
     kind: Kind = if fields.first_where(field => field.name == name) is some(field) {
-      :number(field.bounds, form.is_f32 or raw_form.is_f32)
+      :number(Scale {
+        bounds: field.bounds,
+        top: field.top,
+        is_f32: form.is_f32 or raw_form.is_f32,
+      })
     } else if form.choice is some(choice) {
       if raw_form.choice == choice { :choice(choice.cases) } else { :not_in_rows }
     } else {

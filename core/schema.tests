@@ -265,7 +265,7 @@ test "the sensitivity is only raised for a constant that may allow more than its
 fn keys<R: Record, Row: Record>() -> List<Text> {
   keys_of<R, Row>.map((name, key) => {
     kind = match key.kind {
-      :number(_, is_f32) => if is_f32 { "F32" } else { "number" }
+      :number(scale) => if scale.is_f32 { "F32" } else { "number" }
       :choice(cases) => cases.join("|")
       :not_in_rows => "not in rows"
     }

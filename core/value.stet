@@ -3,7 +3,7 @@
 
 import type_parts { Optional, Rule }
 import ./bounds { Bounds }
-import ./ranges { End, Problem, Range, decimal_bounds, exact_bounds, float_bounds }
+import ./ranges { End, Problem, Range, decimal_bounds, exact_bounds, float_bounds, read_f32 }
 
 // A Bool, or a variant whose cases hold nothing. The cases are in declared order.
 pub data Choice { type_name: Text, cases: List<Text> }
@@ -103,9 +103,7 @@ F64 is Value {
 }
 
 F32 is Value {
-  fn bounds(ranges: [Range]) -> Bounds? fails Problem {
-    float_bounds(ranges, words => F64(try words.to_f32()))
-  }
+  fn bounds(ranges: [Range]) -> Bounds? fails Problem { float_bounds(ranges, read_f32) }
 
   fn form() -> Form { Form { is_f32: true } }
   fn number(self) -> F64? { F64(self) }
