@@ -12,8 +12,9 @@ pub data Choice { type_name: Text, cases: List<Text> }
 pub data Form { choice: Choice? = none, is_optional: Bool = false, is_f32: Bool = false }
 
 pub trait Value reads {
-  // Lists the conditions on the type and on each type that it wraps, outermost first.
-  rules() -> List<Rule> { [] }
+  // Lists the conditions on the type and on each type that it wraps, outermost first. If this
+  // weren't internal, a program whose choice has its own function named `rules` would be refused.
+  internal rules() -> List<Rule> { [] }
 
   // Returns the bounds that these ranges give it, or none if the type isn't numeric.
   bounds(ranges: [Range]) -> Bounds? fails Problem

@@ -82,6 +82,13 @@ stet build src/main.stet --dev -o shifts
 test "$(./shifts)" = '1 [0, 1]'
 rm src/forms.stet
 
+# A choice's own functions aren't taken for those by which the package reads a type.
+write_program 'type Game = chess | go
+fn Game.rules() -> Int { 1 }
+data Player { game: Game }' '  _ = Dataset<Player>.new([Player { game: :go }], 1)
+  _ = Game.rules()'
+stet check >/dev/null
+
 # A table with no minimum has just two types of refusal, which a caller may list.
 write_program "$person
 fn by_age(edit survey: Dataset<Person>) -> privacy.Table
