@@ -1,4 +1,5 @@
-// The cases that the owner gave for values at a cut or a bound.
+// Follows values at a cut or a bound from a record's type to a table. core/bands.tests tries any
+// bounds and any cuts.
 
 import clock { FakeRandom }
 import privacy { Dataset, Grouping, Record }
@@ -34,7 +35,7 @@ test "nobody is counted above a cut that equals an open upper bound" {
 data Week { x: Int where 0 <= it <= 40 }
 data Chill { x: F64 where -40 <= it <= 0.1 }
 
-test "nor above one that's just past a closed bound" {
+test "nobody is counted above a cut that's just past a closed upper bound" {
   expect counts<Week, One<F32>>(singles([40.0, 60.0]), [40.0, 40.000001]) == [0.0, 2.0, 0.0]
   expect counts<Chill, One<F64>>([One { x: 5.0 }], [0.1, 0.1.nextafter(1.0)]) == [0.0, 1.0, 0.0]
 }
@@ -52,7 +53,7 @@ test "a raw F32 that's written the same as a cut is counted above it" {
   expect found[0] == 0.0 and found[1..] == List.filled(999, 1.0)
 }
 
-test "so is a Decimal with many places" {
+test "a Decimal with many places that's written the same as a cut is counted above it" {
   rows = [Fine { x: 4.614779552 }, Fine { x: 4.614779553 }, Fine { x: 4.614779554 }]
   expect counts<Fine, Fine>(rows, [4.614779553]) == [1.0, 2.0]
 }
@@ -80,4 +81,11 @@ data Double { x: F64 where 0 <= it <= 80 }
 test "a cut takes in the F32 that's nearest to it, but not an F64 that's as near" {
   expect counts<Single, Single>([Single { x: 40.0 }], [40.000001]) == [0.0, 1.0]
   expect counts<Double, Double>([Double { x: 40.0 }], [40.000001]) == [1.0, 0.0]
+}
+
+test "a float that equals a cut belongs above it" {
+  (numbers, cuts) = ([0.1, 24.9, 24.9, 30.1].list(), [0.1, 24.9, 30.1])
+  expect counts<Double, Double>(numbers.map(x => Double { x }), cuts) == [0.0, 1.0, 2.0, 1.0]
+  expect counts<Single, Single>(numbers.map(x => Single { x: F32(x) }), cuts)
+    == [0.0, 1.0, 2.0, 1.0]
 }

@@ -94,18 +94,6 @@ test "numbers are grouped in bands" {
     == [33.0, 0.0, 0.0, 0.0, 92.5, 0.0]
 }
 
-data Double { x: F64 where 0 <= it <= 80 }
-data Single { x: F32 where 0 <= it <= 80 }
-
-test "a float that equals a cut belongs above it" {
-  numbers = [0.1, 24.9, 24.9, 30.1].list()
-  bands = [by("x", [0.1, 24.9, 30.1])]
-  var doubles = Dataset<Double>.new(numbers.map(x => Double { x }), million)
-  var singles = Dataset<Single>.new(numbers.map(x => Single { x: F32(x) }), million)
-  expect values(doubles.tabulate(:count, bands, million)) == [0.0, 1.0, 2.0, 1.0]
-  expect values(singles.tabulate(:count, bands, million)) == [0.0, 1.0, 2.0, 1.0]
-}
-
 test "a table shares the budget with plain queries" {
   var survey = five_people(1)
   (hours, groupings) = (Query.mean("hours"), [by("region"), by("smoker")])
