@@ -1,6 +1,7 @@
 import clock { FakeRandom }
-import privacy { Dataset, Grouping }
-import ./survey { Person, Response, lavish, million, three_smokers }
+import privacy { Dataset }
+import ./residents { Resident, by, five_rows, values }
+import ./survey { Person, Region, Response, lavish, million, three_smokers }
 
 with Random = FakeRandom { seed: 7 }
 
@@ -50,8 +51,24 @@ test "a type that narrows a record loads that record's rows, and keeps all of it
   var survey = Dataset<Smoker>.from_raw(three_smokers, 10_000_000)
   expect "{survey.mean("hours", million)}" == "mean of hours: 20 (cost 1000000.000000)"
 
-  ages = survey.tabulate(:sum("age"), [Grouping { field: "smokes" }], million)
+  ages = survey.tabulate(:sum("age"), [by("smokes")], million)
   expect ages.cells.map(cell => cell.value) == [0.0, 120.0]
+}
+
+test "raw rows that hold a choice as text still load" {
+  var survey = Dataset<Resident>.from_raw(five_rows(Text("north"), Text("south")), 10_000_000)
+  expect survey.sum("hours", million).value == 150.0
+  expect values(survey.tabulate(:count, [by("smoker")], million)) == [2.0, 2.0, 1.0]
+  expect survey.tabulate(:count, [by("region")], million) fails :not_in_rows("region")
+}
+
+test "another module's choice isn't the same type, even with the same name and cases" {
+  var survey = Dataset<Resident>.from_raw(five_rows(Region.north, Region.south), 1)
+  expect survey.tabulate(:count, [by("region")], 1) fails :not_in_rows("region")
+}
+
+test "a raw field that can't be read as its choice isn't read at all" {
+  expect Dataset<Resident>.from_raw(five_rows(F64.nan(), 1.0), 1) succeeds
 }
 
 // Counts how often a sum of ages comes out above a threshold.

@@ -16,7 +16,7 @@ pub type Savings = Usd where -5000 <= it <= 1000
 // At this cost, the noise is too small to see.
 pub const lavish: Epsilon = 1_000_000_000
 
-// The cost in the owner's cases. It leaves no noise in a count, and little in a sum.
+// This cost leaves no noise in a count, and little in a sum.
 pub const million: Epsilon = 1_000_000
 
 pub fn three_people(budget: Epsilon) -> Dataset<Response> {
@@ -37,7 +37,7 @@ pub fn releases(survey: Dataset<Response>) -> List<Release> {
   })
 }
 
-// tables.tests has a type with this name and these cases too.
+// residents.tests has another type with this name and these cases, for a test that mixes them up.
 pub type Region = north | south | east
 
 pub type Hours = Int where 0 <= it <= 80

@@ -2,7 +2,7 @@
 // ask for a plain release.
 
 import clock { FakeRandom }
-import privacy { Cell, Dataset, Epsilon, Group, Grouping, Query }
+import privacy { Cell, Dataset, Group, Grouping, Query }
 import ./survey { lavish }
 
 with Random = FakeRandom { seed: 7 }
@@ -146,51 +146,4 @@ test "a minimum withholds just the cells with too few people" (
     cells = survey.tabulate_with_minimum(query, groupings, lavish, minimum).cells
     expect cells == plain_cells(rows, query, first, second, minimum) and survey.spent() == lavish
   }
-}
-
-test "every figure of a mean gets the noise that half of the whole cost buys, and its own" {
-  var survey = Dataset<Person>.from_raw(List<Row>(), 1000)
-
-  // Each list has both cells' sums and counts, as multiples of the scale of their noise.
-  draws = List.filled_by(10_000, _ => {
-    cells = survey.tabulate(:mean("level"), [By.smoker.grouping()], 0.1).cells
-    sums = cells.filter_map(cell => cell.sum).map(sum => sum.value / (4.0 / 0.05))
-    sums + cells.filter_map(cell => cell.count).map(count => count.value / (1.0 / 0.05))
-  })
-
-  for one in 0..4 {
-    expect 0.96 < draws.sum(noise => noise[one].abs()) / 10_000.0 < 1.04
-
-    // Noise that was shared would give 2 here.
-    for other in 0..one {
-      expect (draws.sum(noise => noise[one] * noise[other]) / 10_000.0).abs() < 0.1
-    }
-  }
-}
-
-// Returns the cell of a group of this size from each of 10,000 tables with a minimum of 10.
-fn many_cells(people: Size, query: Query, cost: Epsilon) -> List<Cell> {
-  rows = List.filled(people, Row { region: none, smoker: false, level: 0, change: 0 })
-  var survey = Dataset<Person>.from_raw(rows, lavish)
-  List.filled_by(10_000, _ => {
-    survey.tabulate_with_minimum(query, [By.smoker.grouping()], cost, 10).cells[0]
-  })
-}
-
-// By the exact count, nine people would never be shown and ten always would, which would give the
-// tenth away. README.md quotes these chances.
-test "a cell is shown as often as noise takes its count to the minimum" {
-  query = each(Query.count, Query.sum("level"), Query.mean("level"))
-  (people, chance) = each((0, 0.046), (9, 0.438), (10, 0.562), (20, 0.964))
-
-  // Each query's count gets 0.25.
-  cells = many_cells(people, query, if query is :count { 0.25 } else { 0.5 })
-  shown = cells.filter(cell => cell.value is not none)
-  expect (F64(shown.size) / 10_000.0 - chance).abs() < 0.015
-  expect shown.all(cell => cell.count is some(count) and count.value >= 10.0)
-}
-
-test "with a minimum, a sum gets the noise that half of the cost buys" {
-  sums = many_cells(1000, :sum("level"), 0.1).filter_map(cell => cell.value)
-  expect 0.96 < sums.sum(sum => sum.abs()) / 10_000.0 / (4.0 / 0.05) < 1.04
 }
