@@ -17,7 +17,7 @@ test "a condition that can't be read may limit each field that it names" {
   expect limited_by("(0..age).size <= 17") == "age"
 }
 
-test "one that's given the whole record may limit any field" {
+test "a condition that's given the whole record may limit any field" {
   narrowed = each("is_child(it)", "it.is_child()", "score(it) <= 17")
   expect limited_by(narrowed, :narrowed(survey)) == "age hours name else"
   expect limited_by(each("@is_child()", "is_child(self)")) == "age hours name else"
@@ -39,7 +39,7 @@ test "a comparison that names two fields isn't a limit" {
   expect limited_by(each("age + hours <= 100", "hours <= 2 * age", "age <= name.size")) == ""
 }
 
-test "nor is ruling out one value" {
+test "ruling out one value isn't a limit" {
   (rules_out, keeps) = each(
     ("hours is not none", "hours is none"),
     ("hours is some(_)", "hours is some(0..=20)"),
@@ -74,7 +74,7 @@ test "what's in a literal is never taken for the condition" {
   expect limited_by("name != {literal} and age <= cap and name != {literal}") == "age"
 }
 
-test "text that the compiler would reject doesn't hide a limit either" {
+test "text that the compiler would reject doesn't hide a limit" {
   odd = each(`"2`, `"(`, `"\`, `"{"`, "😀", "€")
   expect limited_by(odd) == "" and limited_by("{odd} age") == "age"
 }

@@ -63,7 +63,7 @@ test "float bounds are never wider than written, and keep the larger magnitude" 
   if x.is_finite() and y.is_finite() { expect_faithful_bounds(x, y) }
 }
 
-test "the same holds for the most extreme floats" {
+test "the most extreme float bounds are never wider than written, and keep the larger magnitude" {
   sizes = [0.0, 5e-324, 1e-300, 0.1, 1.0, 80.0, 1e300, F64.max_value()]
   expect_faithful_bounds(each(sizes) * each(1.0, -1.0), each(sizes) * each(1.0, -1.0))
 }

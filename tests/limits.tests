@@ -1,5 +1,5 @@
-// The cases that the owner gave for limits. A refusal would stop the build, so those ask for the
-// record's fields at run time.
+// Follows a limit from a record's type to a sum. A refusal would stop the build, so the tests of
+// those ask for the record's fields at run time.
 
 import clock { FakeRandom }
 import privacy { Dataset, Record }

@@ -2,7 +2,7 @@
 // ask for a plain release.
 
 import clock { FakeRandom }
-import privacy { Cell, Dataset, Group, Grouping, Query }
+import privacy { Cell, Dataset, Group, Grouping, Query, Table }
 import ./survey { lavish }
 
 with Random = FakeRandom { seed: 7 }
@@ -92,13 +92,7 @@ fn model_cell(rows: [Row], query: Query, groups: [Group], minimum: Int?) -> Cell
   Cell { ..plain_cell(rows, :mean(field), groups), value: plain.value }
 }
 
-fn plain_cells(
-  rows: [Row],
-  query: Query,
-  first: By,
-  second: By?,
-  minimum: Int? = none,
-) -> List<Cell> {
+fn plain_cells(rows: [Row], query: Query, first: By, second: By?, minimum: Int?) -> List<Cell> {
   var cells = List<Cell>()
   for outer in first.groups() {
     people = rows.filter(row => first.has(outer, row))
@@ -115,35 +109,26 @@ fn plain_cells(
   cells
 }
 
-test "each cell is a plain release of just its rows" (rows: List<Row>, first: By, second: By?) {
-  query = each(Query.count, Query.sum("level"), Query.mean("level"), Query.mean("change"))
-  var groupings = [first.grouping()].list()
-  if second is some(by) { groupings.push(by.grouping()) }
-
-  var survey = Dataset<Person>.from_raw(rows, lavish)
-  if groupings.size == 2 and groupings[0].field == groupings[1].field {
-    expect survey.tabulate(query, groupings, lavish) fails :repeated(_)
-  } else {
-    cells = survey.tabulate(query, groupings, lavish).cells
-    expect cells == plain_cells(rows, query, first, second)
-  }
+fn tabulated(edit survey: Dataset<Person>, query: Query, by: [Grouping], minimum: Int?) -> Table {
+  if minimum is none { return survey.tabulate(query, by, lavish) }
+  survey.tabulate_with_minimum(query, by, lavish, minimum)
 }
 
-test "a minimum withholds just the cells with too few people" (
+test "each cell is a plain release of just its rows, unless they're too few for a minimum" (
   rows: List<Row>,
   first: By,
   second: By?,
 ) {
-  query = each(Query.count, Query.sum("level"), Query.mean("level"), Query.sum("change"))
-  minimum = each(1, 2, 5, Int.max_value())
+  query: Query = each(:count, :sum("level"), :mean("level"), :sum("change"), :mean("change"))
+  minimum: Int? = each(none, 1, 2, 5, Int.max_value())
   var groupings = [first.grouping()].list()
   if second is some(by) { groupings.push(by.grouping()) }
 
   var survey = Dataset<Person>.from_raw(rows, lavish)
   if groupings.size == 2 and groupings[0].field == groupings[1].field {
-    expect survey.tabulate_with_minimum(query, groupings, lavish, minimum) fails :repeated(_)
+    expect tabulated(edit survey, query, groupings, minimum) fails :repeated(_)
   } else {
-    cells = survey.tabulate_with_minimum(query, groupings, lavish, minimum).cells
+    cells = tabulated(edit survey, query, groupings, minimum).cells
     expect cells == plain_cells(rows, query, first, second, minimum) and survey.spent() == lavish
   }
 }
