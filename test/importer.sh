@@ -2,14 +2,8 @@
 # Adds the package to a fresh program, and checks what that program can and can't build.
 set -e
 
-package=$PWD
-work=$(mktemp -d)
-trap 'rm -rf "$work"' EXIT
-cd "$work"
-mkdir src
-head -n 1 "$package/package.stet" >package.stet  # Only the version of Stet.
-stet add "$package" health/privacy >/dev/null
-echo '  may use Random' >>package.stet
+. test/support/program.sh
+grant_random
 
 # Writes a program with these declarations, and with this body for its main.
 write_program() {

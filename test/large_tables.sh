@@ -3,25 +3,12 @@
 # without, and that 100 grouping fields load as fast, for each value, as 10 do.
 set -e
 
-package=$PWD
-work=$(mktemp -d)
-trap 'rm -rf "$work"' EXIT
-cd "$work"
-mkdir src
-head -n 1 "$package/package.stet" >package.stet  # Only the version of Stet.
-stet add "$package" health/privacy >/dev/null
-echo '  may use Random' >>package.stet
-
-# Declares a record with this name and this many choices.
-record() {
-  echo "data $1 {"
-  seq -f '  question_%03g: Answer? = :yes,' "$2"
-  echo '}'
-}
+. test/support/timing.sh
 
 cat >src/main.stet <<END
 import health/privacy { Dataset, Grouping, Query, Record }
 import random
+import ./timing { best_time, time_to_load }
 
 type Answer = yes | no | unsure
 type District = $(seq -f 'district_%g' -s ' | ' 100)
@@ -32,52 +19,31 @@ data Person {
   hours: F64 where 0 <= it <= 80,
 }
 
-$(record Narrow 10)
+$(record Narrow 10 'Answer? = :yes')
 
-$(record Wide 100)
+$(record Wide 100 'Answer? = :yes')
 
-// Each time is the best of several tries, since other work can only slow one down.
-fn time_to_load<R: Record>(rows: [R]) -> Duration {
-  var best = 1h
-  for _ in 0..10 {
-    start = Clock.monotonic()
-    var survey = Dataset<R>.new(rows, 1)
-    best = min(best, Clock.monotonic() - start)
-    _ = survey.tabulate(:count, [Grouping { field: "question_010" }], 1)
-  }
-
-  best
+fn group_by_a_field<R: Record>(edit survey: Dataset<R>) {
+  _ = survey.tabulate(:count, [Grouping { field: "question_010" }], 1)
 }
 
 fn time_to_tabulate(edit survey: Dataset<Person>, query: Query, by: [Grouping]) -> Duration {
-  var best = 1h
-  for _ in 0..3 {
-    start = Clock.monotonic()
-    cells = survey.tabulate(query, by, 1_000_000).cells
-    best = min(best, Clock.monotonic() - start)
+  best_time(3, () => survey.tabulate(query, by, 1_000_000).cells, cells => {
     if cells.size != 1000 or cells.filter_map(cell => cell.count?.value).sum() != 1e6 {
       panic("the table should have 1,000 cells, with everyone in one of them")
     }
-  }
-
-  best
+  })
 }
 
 // Nobody is 100 or over, so those cells are empty.
 fn time_to_withhold(edit survey: Dataset<Person>) -> Duration {
   cuts = List.filled_by(9, at => 60.0 + F64(at) * 10.0)
   by = [Grouping { field: "district" }, Grouping { field: "age", cuts }]
-  var best = 1h
-  for _ in 0..3 {
-    start = Clock.monotonic()
-    cells = survey.tabulate_with_minimum(:sum("hours"), by, 1_000_000, 10).cells
-    best = min(best, Clock.monotonic() - start)
+  best_time(3, () => survey.tabulate_with_minimum(:sum("hours"), by, 1_000_000, 10).cells, cells => {
     if cells.size != 1000 or cells.count(cell => cell.value is none) != 500 {
       panic("the table should have 1,000 cells, with half of them withheld")
     }
-  }
-
-  best
+  })
 }
 
 fn bands(field: Str, count: Int) -> Grouping {
@@ -100,8 +66,8 @@ fn main() -> u8 {
     time_to_withhold(edit survey),
   ]
 
-  narrow = time_to_load(List.filled(100_000, Narrow {}))
-  wide = time_to_load(List.filled(10_000, Wide {}))
+  narrow = time_to_load(List.filled(100_000, Narrow {}), group_by_a_field<Narrow>)
+  wide = time_to_load(List.filled(10_000, Wide {}), group_by_a_field<Wide>)
   Console.print("The tables took {times.list()}. Loading took {narrow} for 10 fields, {wide} for 100")
   if times.all(time => time <= 1s) and wide < narrow * 5 { 0 } else { 1 }
 }

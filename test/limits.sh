@@ -3,13 +3,7 @@
 # or refused. It also checks that the conditions which aren't limits are still ignored.
 set -e
 
-package=$PWD
-work=$(mktemp -d)
-trap 'rm -rf "$work"' EXIT
-cd "$work"
-mkdir src
-head -n 1 "$package/package.stet" >package.stet  # Only the version of Stet.
-stet add "$package" health/privacy >/dev/null
+. test/support/program.sh
 
 cat >src/main.stet <<'END'
 import health/privacy { Record }
