@@ -149,11 +149,13 @@ pub proof fn one_row_has_a_limited_effect<R: Record, Row: Record>(
   require at < everyone.size, identical(others, everyone.without(at))
   require present.holds(everyone), absent.holds(others)
 
+  spec answers = if everyone[at].number(field) is none { 0 } else { 1 }
+
   claim present.everyone.exact_count() - absent.everyone.exact_count() == 1
   claim present.tallies.has(field) == absent.tallies.has(field)
   claim if present.tallies.get(field) is some(more) and absent.tallies.get(field) is some(less) {
     more.bounds == less.bounds
       and (more.exact_sum() - less.exact_sum()).abs() <= more.bounds.sensitivity()
-      and 0 <= more.exact_count() - less.exact_count() <= 1
+      and more.exact_count() - less.exact_count() == answers
   }
 }

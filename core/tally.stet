@@ -55,20 +55,3 @@ pub fn Tally.noisy_count(self, cost: Cost) -> i128 {
 
   unseal(@count) + laplace(1, cost)
 }
-
-// The noise only hides a person if this holds: whatever their value is, and wherever it comes in
-// the list, leaving it out moves the sum by no more than the sensitivity, and the count by one.
-pub proof fn one_record_has_a_limited_effect(
-  bounds: Bounds,
-  everyone: [F64],
-  others: [F64],
-  at: Size,
-) {
-  require at < everyone.size, identical(others, everyone[..at] + everyone[at + 1..])
-
-  spec present = Tally.new(bounds, everyone)
-  spec absent = Tally.new(bounds, others)
-
-  claim (present.exact_sum() - absent.exact_sum()).abs() <= bounds.sensitivity()
-  claim present.exact_count() - absent.exact_count() == 1
-}
