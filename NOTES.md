@@ -28,21 +28,22 @@ There are none.
 ### Loading
 - A negative budget fails the load first, and a budget of zero refuses every query. A NaN in one of the record's fields fails it too, and the error names the first such field in the record's order, and its first such row.
 - Values and noise are whole numbers of steps (the discrete Laplace distribution), since floating-point noise leaks. A step is 1 for an integer, the last place for a Decimal, and the last binary digit of the larger bound for a float. A raw value is rounded to the nearest step, and an infinity is clamped.
-- A raw choice has the record's type if it differs only by `?` or by a `where`. Another variant with the same cases doesn't, and nor does a `distinct` one. Rows that lack a choice, or hold it as another type, still load.
+- For tables, a dataset keeps about 9 bytes for each value of each field that can group.
+- A raw choice can only group if it has the name and type of the record's. It has that type if it differs only by `?` or by a `where`. Another variant with the same cases doesn't, and nor does a `distinct` one. Rows that lack a choice, or hold it as another type, still load.
 
 ### Queries
 - Taking part is itself a secret, so one person's effect is that of adding or removing a record. Changing a person's answers counts as a removal and an addition, so it's protected at twice the cost. Someone with k records is protected at k times the cost.
-- Costs compose by plain addition (pure epsilon-differential privacy). Repeating a query costs again, and gets new noise.
+- Costs compose by plain addition (pure epsilon-differential privacy), and repeating a query costs again. Each figure that's drawn costs at least a millionth, so a mean, or a table of sums with a minimum, costs at least two. When such a cost is an odd number of millionths, the sum gets the extra one.
 - A query is refused first for too small a cost, then for going over budget, then for an unknown field to sum, then for a bad grouping, and last for a minimum below 1.
-- A value of none is left out of its field's sum and count, but a count of people takes in every record. Noisy sums and counts aren't clamped, so either may be negative.
-- When a cost that's split between a sum and a count is an odd number of millionths, the sum gets the extra one.
-- A mean divides by 1 if its noisy count is less than that, and is then clamped into the field's bounds. The release also shows the noisy sum and count as they were drawn.
+- A value of none is left out of its field's sum and count, but a count of people takes in every record. Noisy sums and counts are shown as they were drawn, in a mean's release too, so either may be negative.
 - Values are read and released as F64s, so they keep about 16 digits. Float bounds near 1e308 are accepted, and a sum beyond 1.8e308 is shown as infinite, though its mean is still right.
 - A release rounds its sensitivity up to an F64, except that a bound of up to 15 digits counts as the F64 that prints as it, such as 0.3. A Decimal's may be one F64 higher if it's over 2^53 steps.
 
 ### Tables
-- Two groupings have to be on different fields, and the first changes slowest. A `where` on a choice removes none of its groups, and the group for blanks prints as `(blank)`.
-- A table's ledger entry gives its minimum, and prints it after the cost.
-- A value is banded after it's clamped and rounded to a step. But rounding never takes it below a cut that's written the same way, so a raw `F32` of 64.1 is summed as 64.099998 in a `Decimal(6)`, and banded as 64.1. Rounding to a float's step never takes it below any cut.
+- Two groupings have to be on different fields, and the first changes slowest. Each cell shows what a plain release would for just its records.
+- A choice's groups are its cases in declared order, with false before true, and a `where` removes none of them. If the field is optional in the loaded rows' type, a group for blanks comes last, and prints as `(blank)`.
+- In a sum or a mean, someone whose summed value is blank doesn't count toward the minimum. With a minimum, a cell of sums shows its count too. A withheld cell keeps its place, its groups and its cost, and the ledger prints the minimum after the table's cost.
+- Cuts have to be finite and strictly rising. A value that's written the same as a cut is above it, if the field's type and bounds allow that number and it has at most 15 significant digits (6 if the field is declared or loaded as an `F32`). Past that, a value or a bound that's beside a cut may count on either side.
+- A value is banded after it's clamped and rounded to a step. But a raw `F32` of 64.1, which is summed as 64.099998 in a `Decimal(6)`, is banded as 64.1. And rounding to a float's step never takes a value below a cut.
 - A cut may lie outside the bounds, and is compared with them as they're written. An `F32`'s closed upper bound allows both its digits and the `F32` that's nearest to them, and an open one allows neither.
 - For a field that's declared or loaded as an `F32`, a cut also takes in the `F32` that's nearest to it, which may be a little less. So 40 is counted above a cut at 40.000001.

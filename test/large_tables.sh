@@ -39,7 +39,8 @@ fn time_to_tabulate(edit survey: Dataset<Person>, query: Query, by: [Grouping]) 
 fn time_to_withhold(edit survey: Dataset<Person>) -> Duration {
   cuts = List.filled_by(9, at => 60.0 + F64(at) * 10.0)
   by = [Grouping { field: "district" }, Grouping { field: "age", cuts }]
-  best_time(3, () => survey.tabulate_with_minimum(:sum("hours"), by, 1_000_000, 10).cells, cells => {
+  hours = Query.sum("hours")
+  best_time(3, () => survey.tabulate_with_minimum(hours, by, 1_000_000, 10).cells, cells => {
     if cells.size != 1000 or cells.count(cell => cell.value is none) != 500 {
       panic("the table should have 1,000 cells, with half of them withheld")
     }
