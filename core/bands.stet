@@ -57,15 +57,14 @@ pub fn Bands.position_of(self, value: F64) -> Int {
 
 // Returns the number that's compared with the cuts for a value, which is what it adds to a sum.
 fn Scale.reading(self, value: F64) -> F64 {
-  Bounds { grid, high, .. } = @bounds
-  summed = grid.to_number(F64(@bounds.clamp(value)))
-  match grid {
+  summed = @bounds.grid.to_number(F64(@bounds.clamp(value)))
+  match @bounds.grid {
     :decimal(_) => summed
 
     // The binary step that's nearest to 0.1 may be just under it, and so under a cut at 0.1. A
     // float therefore keeps what rounding took off, though not what clamping did.
     :binary(_) => {
-      past_bounds = grid.to_number(F64(high) + 1.0)
+      past_bounds = @bounds.grid.to_number(F64(@bounds.high) + 1.0)
       max(summed, min(value, past_bounds.nextafter(-F64.infinity())))
     }
   }

@@ -14,15 +14,16 @@ pub const float_digits = 53
 // How large a step is. `decimal(2)` counts hundredths, and `binary(2)` counts quarters.
 pub type Grid = decimal(u8) | binary(i16)
 
-// Returns the nearest whole number of steps.
-pub fn Grid.to_steps(self, number: F64) -> F64 {
+// Returns the nearest whole number of steps. This and `to_number` are inline since a table calls
+// them for each person.
+pub inline fn Grid.to_steps(self, number: F64) -> F64 {
   match self {
     :decimal(places) => (number * F64.from_decimal(1, places)).round()
     :binary(places) => number.ldexp(places).round()
   }
 }
 
-pub fn Grid.to_number(self, steps: F64) -> F64 {
+pub inline fn Grid.to_number(self, steps: F64) -> F64 {
   match self {
     :decimal(places) => steps / F64.from_decimal(1, places)
     :binary(places) => steps.ldexp(-Int(places))
